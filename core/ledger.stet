@@ -1,0 +1,88 @@
+// Keeps the books: which calls there are, and how much they have reserved on each link. It knows
+// nothing of capacities.
+
+must only panic explicitly
+
+// A call's bandwidth, in kilobits a second.
+pub type Kbps = Int where it >= 1
+
+// A total or a capacity, in kilobits a second.
+pub type Amount = Int where it >= 0
+
+// Identifies a reservation. A network never gives out the same one twice.
+pub type CallId = distinct Int
+
+// `name` is the controller's own label for the call. It's only shown, and needn't be unique.
+pub data Request { name: Text, from: Text, to: Text, kbps: Kbps }
+
+// `path` has the names of the links, in order.
+pub data Call { request: Request, path: List<Text> }
+
+// What a call of `kbps` puts on a link by following `path`, which may cross it more than once.
+pub spec fn load(path: [Text], kbps: Int, link: Text) -> Int {
+  path.sum(hop => if hop == link { kbps } else { 0 })
+}
+
+pub spec fn Call.share(self, link: Text) -> Int { load(@path, @request.kbps, link) }
+
+pub type Ledger { pub readonly calls: Map<CallId, Call> = Map(), totals: Map<Text, Amount> = Map() }
+  // A link's total is what the calls that cross it need, so no call holds just a part of its path,
+  // and nothing is held for a call that's gone.
+  claim every link: Text {
+    @reserved(link) == @calls.values().sum(call => call.share(link))
+  }
+
+pub fn Ledger.new() -> Ledger {
+  claim result.calls.is_empty()
+
+  Ledger {}
+}
+
+pub fn Ledger.reserved(self, link: Str) -> Amount { @totals.get(link) else 0 }
+
+// Reserves the call's bandwidth on each link of its path.
+pub fn Ledger.add(edit self, id: CallId, take call: Call) {
+  proved require not @calls.has(id)
+  proved require every link: Text { @reserved(link) + call.share(link) <= Int.max_value() }
+  claim @calls.get(id) == old call
+  claim every other: CallId { other == id or @calls.get(other) == (old @calls).get(other) }
+  claim every link: Text {
+    @reserved(link) == (old self).reserved(link) + (old call).share(link)
+  }
+
+  for at, hop in call.path {
+    invariant every link: Text {
+      @reserved(link) == (old self).reserved(link) + load(call.path[..at], call.request.kbps, link)
+    }
+
+    @totals.get_or_insert(hop, 0) += call.request.kbps
+  }
+
+  @calls[id] = call
+}
+
+// Gives back what the call reserved and returns the call, or returns none if it isn't here.
+pub fn Ledger.remove(edit self, id: CallId) -> Call? {
+  claim result == (old @calls).get(id) and not @calls.has(id)
+  claim every other: CallId { other == id or @calls.get(other) == (old @calls).get(other) }
+  claim if result is some(call) {
+    every link: Text {
+      @reserved(link) == (old self).reserved(link) - call.share(link)
+    }
+  } else {
+    identical(self, old self)
+  }
+
+  call = try @calls.swap_remove(id)
+  for at, hop in call.path {
+    invariant every link: Text {
+      @reserved(link)
+        == @calls.values().sum(other => other.share(link))
+          + load(call.path[at..], call.request.kbps, link)
+    }
+
+    @totals[hop] -= call.request.kbps
+  }
+
+  call
+}
