@@ -1,0 +1,69 @@
+// Keeps what the service has said of each link.
+//
+// When two questions overlap, the answer that arrives last may be the older one. So a report only
+// replaces those that had arrived before it was asked for, and the worst of the rest is believed.
+
+must only panic explicitly
+
+import ./ledger { Amount }
+
+// A time on the network's own clock, which advances once for each answer from the service.
+pub type Tick = Int
+
+// What the service says of one link.
+pub data Report { name: Text, capacity: Amount, is_up: Bool }
+
+type Heard { capacity: Amount, is_up: Bool, at: Tick }
+
+// For each link, the reports that may still be the latest.
+pub type Links { heard: Map<Text, List<Heard>> = Map() }
+
+pub fn Links.new() -> Links { Links {} }
+
+// Returns the links in the order that they were first reported.
+pub fn Links.names(self) -> List<Text> { @heard.keys() }
+
+// A link that was never reported isn't up.
+pub fn Links.is_up(self, link: Str) -> Bool {
+  @heard.get(link) is some(reports) and reports.all(report => report.is_up)
+}
+
+// A link that was never reported can carry nothing.
+pub fn Links.capacity(self, link: Str) -> Amount {
+  reports = @heard.get(link) else return 0
+  reports.min_by(report => report.capacity)?.capacity else 0
+}
+
+// Whether all that's known of the link had arrived by this time.
+pub fn Links.is_quiet_since(self, link: Str, time: Tick) -> Bool {
+  reports = @heard.get(link) else return true
+  reports.all(report => report.at <= time)
+}
+
+// Takes in a report that was asked for at `asked_at`, and arrives `now`.
+pub fn Links.hear(edit self, report: Report, asked_at: Tick, now: Tick) {
+  // Bad news is always believed.
+  claim @capacity(report.name) <= report.capacity
+  claim report.is_up or not @is_up(report.name)
+
+  // So is good news, unless it may be out of date.
+  claim if (old self).is_quiet_since(report.name, asked_at) {
+    @capacity(report.name) == report.capacity and @is_up(report.name) == report.is_up
+  }
+
+  claim every other: Text {
+    other == report.name
+      or (@capacity(other) == (old self).capacity(other)
+        and @is_up(other) == (old self).is_up(other))
+  }
+
+  edit reports = @heard.get_or_insert(report.name, [])
+
+  // One that's no worse than the new report can't matter any more, which keeps the list short.
+  reports.retain(earlier => earlier.at > asked_at and earlier.is_worse_than(report))
+  reports.push(Heard { capacity: report.capacity, is_up: report.is_up, at: now })
+}
+
+fn Heard.is_worse_than(self, report: Report) -> Bool {
+  @capacity < report.capacity or (report.is_up and not @is_up)
+}
