@@ -64,6 +64,29 @@ pub fn Links.hear(edit self, report: Report, asked_at: Tick, now: Tick) {
   reports.push(Heard { capacity: report.capacity, is_up: report.is_up, at: now })
 }
 
+// Takes in the reports of one answer. If it lists a link twice, the worse report counts.
+pub fn Links.hear_all(edit self, reports: [Report], asked_at: Tick, now: Tick) {
+  proved require asked_at < now
+  claim every report in reports { @is_no_better_than(report) }
+
+  for at, report in reports {
+    invariant every earlier in reports[..at] { @has_fresh(earlier, asked_at) }
+
+    @hear(report, asked_at, now)
+  }
+}
+
+pub spec fn Links.is_no_better_than(self, report: Report) -> Bool {
+  @capacity(report.name) <= report.capacity and (report.is_up or not @is_up(report.name))
+}
+
+// Whether news that's at least as bad as this report has arrived since `time`.
+spec fn Links.has_fresh(self, report: Report, time: Tick) -> Bool {
+  @heard.get(report.name) is some(reports) and any each in reports {
+    each.at > time and each.capacity <= report.capacity and (report.is_up or not each.is_up)
+  }
+}
+
 fn Heard.is_worse_than(self, report: Report) -> Bool {
   @capacity < report.capacity or (report.is_up and not @is_up)
 }

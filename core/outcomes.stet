@@ -1,0 +1,29 @@
+// Why a call was refused, for controllers to match on and for operators to read.
+
+import ./ledger { Request }
+
+// `headroom` is what the link had left for the call. It's negative if the link's capacity has been
+// lowered below its use.
+pub data Shortage { link: Text, headroom: Int }
+
+// The first two are about the first link of the path that couldn't carry the call.
+pub type Reason = no_room(Shortage) | link_down(Text)
+
+pub data Refusal { request: Request, reason: Reason }
+
+pub Reason is Shown {
+  fn text(self) -> Text {
+    match self {
+      :no_room(shortage) => "link {shortage.link} has {shortage.headroom} kbps of headroom"
+      :link_down(link) => "link {link} is down"
+    }
+  }
+}
+
+pub Refusal is Shown {
+  fn text(self) -> Text { "refused {describe(@request)}: {@reason}" }
+}
+
+fn describe(request: Request) -> Text {
+  "{request.name} ({request.from} to {request.to}, {request.kbps} kbps)"
+}

@@ -1,0 +1,166 @@
+// Decides which calls are admitted. Each method is one step that no other task can interrupt, and
+// none of them talks to the service.
+
+must only panic explicitly
+
+import ./ledger { Amount, Call, CallId, Kbps, Ledger, Request, load }
+import ./links { Links, Report, Tick }
+import ./outcomes { Reason, Refusal, Shortage }
+
+// What an operator sees of a link, in kilobits a second. `headroom` is 0 if the link is down, and
+// negative if its capacity has been lowered below its use.
+pub data LinkUse { name: Text, is_up: Bool, capacity: Amount, reserved: Amount, headroom: Int }
+
+pub type State {
+  ledger: Ledger = Ledger.new(),
+  links: Links = Links.new(),
+  refusals: List<Refusal> = [],
+  pub readonly now: Tick = 0,
+}
+  // A call's id is the time of the answer that admitted it, so no id is used twice.
+  claim every id, _ in @ledger.calls { Int(id) <= @now }
+
+  // No step takes a link past its capacity, or adds to one that's already past it.
+  claim every method {
+    every link: Text {
+      @ledger.reserved(link) <= max(@links.capacity(link), (old @ledger).reserved(link))
+    }
+  }
+
+pub fn State.new() -> State { State {} }
+
+// Reserves the call's bandwidth on every link of `path`, which is the service's answer to a
+// question that was asked at `asked_at`. If it can't, it reserves nothing and records why.
+pub fn State.admit(edit self, request: Request, path: [Report], asked_at: Tick) -> CallId
+    fails Refusal {
+  require asked_at <= @now
+  spec names = path.map(report => report.name)
+
+  claim if succeeds {
+    Int(result) > old @now
+      and @ledger.calls.get(result) is some(call)
+      and call.request == request
+      and call.path == names
+  }
+
+  // No call is squeezed in, going by the service's own words.
+  claim if succeeds {
+    every report in path {
+      report.is_up and @ledger.reserved(report.name) <= report.capacity
+    }
+  }
+
+  // A call is only refused for a real obstacle, and then it holds nothing.
+  claim if fails Refusal(refusal) {
+    refusal.request == request
+      and @is_first_obstacle(refusal.reason, names, request.kbps)
+      and @refusals == old @refusals + [refusal]
+  }
+
+  claim if fails {
+    every id, _ in @ledger.calls { (old @ledger).calls.has(id) }
+  }
+
+  @hear(path, asked_at)
+  call = Call { request, path: path.map(report => report.name) }
+  if @find_obstacle(call.path, request.kbps) is some(reason) {
+    refusal = Refusal { request, reason }
+    @refusals.push(refusal)
+    fail refusal
+  }
+
+  id = CallId(@now)
+  @ledger.add(id, call)
+  id
+}
+
+// Gives back what the call reserved. Returns false, and changes nothing, if it's already gone.
+pub fn State.release(edit self, id: CallId) -> Bool {
+  claim result == (old @ledger).calls.has(id) and not @ledger.calls.has(id)
+  claim every other: CallId {
+    other == id or @ledger.calls.get(other) == (old @ledger).calls.get(other)
+  }
+
+  claim if (old @ledger).calls.get(id) is some(call) {
+    every link: Text {
+      @ledger.reserved(link) == (old @ledger).reserved(link) - call.share(link)
+    }
+  } else {
+    identical(self, old self)
+  }
+
+  @ledger.remove(id) is not none
+}
+
+pub fn State.holds(self, id: CallId) -> Bool { @ledger.calls.has(id) }
+
+pub fn State.usage(self) -> List<LinkUse> {
+  @links.names().map(name => LinkUse {
+    name,
+    is_up: @links.is_up(name),
+    capacity: @links.capacity(name),
+    reserved: @ledger.reserved(name),
+    headroom: if @links.is_up(name) { @headroom(name) } else { 0 },
+  })
+}
+
+pub fn State.refusals(self) -> List<Refusal> { @refusals }
+
+pub fn State.take_refusals(edit self) -> List<Refusal> { replace(edit @refusals, []) }
+
+// Takes in one answer from the service.
+fn State.hear(edit self, reports: [Report], asked_at: Tick) {
+  proved require asked_at <= @now
+  claim @now == old @now + 1 and @refusals == old @refusals and identical(@ledger, old @ledger)
+  claim every report in reports { @links.is_no_better_than(report) }
+
+  @now += 1
+  @links.hear_all(reports, asked_at, @now)
+}
+
+fn State.headroom(self, link: Str) -> Int { @links.capacity(link) - @ledger.reserved(link) }
+
+// Returns what stops a call at the first link of its path that can't carry it.
+fn State.find_obstacle(self, path: [Text], kbps: Kbps) -> Reason? {
+  claim if result is some(reason) {
+    @is_first_obstacle(reason, path, kbps)
+  } else {
+    @can_carry(path, kbps)
+  }
+
+  // What the call would use of each link so far, since a path may cross one twice.
+  var planned = Map<Text, Amount>()
+  for at, hop in path {
+    invariant every link: Text { (planned.get(link) else 0) == load(path[..at], kbps, link) }
+    invariant @can_carry(path[..at], kbps)
+
+    if not @links.is_up(hop) { return :link_down(hop) }
+    edit used = planned.get_or_insert(hop, 0)
+    headroom = @headroom(hop) - used
+    if headroom < kbps { return :no_room(Shortage { link: hop, headroom }) }
+    used += kbps
+  }
+
+  none
+}
+
+// Whether every link of the path is up, and would be within its capacity with the call on it.
+spec fn State.can_carry(self, path: [Text], kbps: Int) -> Bool {
+  every link in path {
+    @links.is_up(link) and @ledger.reserved(link) + load(path, kbps, link) <= @links.capacity(link)
+  }
+}
+
+// Whether the call could get as far as some link of its path, and `reason` says why it can't cross
+// that one.
+spec fn State.is_first_obstacle(self, reason: Reason, path: [Text], kbps: Int) -> Bool {
+  any at in 0..path.size {
+    @can_carry(path[..at], kbps) and match reason {
+      :link_down(link) => link == path[at] and not @links.is_up(link)
+      :no_room(Shortage { link, headroom }) => link == path[at]
+        and headroom < kbps
+        and headroom
+          == @links.capacity(link) - @ledger.reserved(link) - load(path[..at], kbps, link)
+    }
+  }
+}

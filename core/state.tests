@@ -1,0 +1,79 @@
+fn up(name: Str, capacity: Amount) -> Report { Report { name, capacity, is_up: true } }
+
+fn down(name: Str) -> Report { Report { name, capacity: 1000, is_up: false } }
+
+fn State.try_call(edit self, kbps: Kbps, path: [Report]) -> CallId {
+  @admit(Request { name: "call", from: "ann", to: "bo", kbps }, path, @now)
+}
+
+fn State.headrooms(self) -> List<Int> { @usage().map(link => link.headroom) }
+
+fn no_room(link: Str, headroom: Int) -> Reason { :no_room(Shortage { link, headroom }) }
+
+fn State.reasons(self) -> List<Reason> { @refusals().map(refusal => refusal.reason) }
+
+test "a link can be filled exactly, and no further" {
+  var state = State.new()
+  path = [up("a", 1000), up("b", 100)]
+  _ = state.try_call(100, path)
+  expect state.try_call(1, path) fails Refusal { .. }
+  expect state.headrooms() == [900, 0]
+}
+
+test "a refused call holds nothing, and the first link that lacked room is recorded" {
+  var state = State.new()
+  expect state.try_call(500, [up("a", 1000), up("b", 400), up("c", 10), down("d")]) fails Refusal {
+    ..,
+  }
+
+  expect state.try_call(500, [up("a", 1000), down("d"), up("c", 10)]) fails Refusal { .. }
+  expect state.headrooms() == [1000, 400, 10, 0]
+  expect state.reasons() == [no_room("b", 400), :link_down("d")]
+
+  expect state.take_refusals().map(refusal => "{refusal}") == [
+    "refused call (ann to bo, 500 kbps): link b has 400 kbps of headroom",
+    "refused call (ann to bo, 500 kbps): link d is down",
+  ]
+
+  expect state.refusals().is_empty()
+}
+
+test "after a capacity is lowered below its use, calls are refused until the use falls" {
+  var state = State.new()
+  first = state.try_call(400, [up("a", 1000)])
+  second = state.try_call(400, [up("a", 1000)])
+
+  expect state.try_call(1, [up("a", 500)]) fails Refusal { .. }
+  expect state.reasons() == [no_room("a", -300)]
+  expect state.holds(first) and state.holds(second)
+
+  expect state.release(first)
+  _ = state.try_call(100, [up("a", 500)])
+  expect state.headrooms() == [0]
+}
+
+test "a second release doesn't free the call that came next" {
+  var state = State.new()
+  first = state.try_call(100, [up("a", 100)])
+  expect state.release(first)
+  second = state.try_call(100, [up("a", 100)])
+  expect not state.release(first)
+  expect state.holds(second) and state.headrooms() == [0]
+}
+
+test "a path that crosses a link twice needs room for both, by the worse report" {
+  var state = State.new()
+  expect state.try_call(60, [up("a", 100), up("b", 100), up("a", 900)]) fails Refusal { .. }
+  expect state.reasons() == [no_room("a", 40)]
+  _ = state.try_call(50, [up("a", 100), up("b", 100), up("a", 100)])
+  expect state.headrooms() == [0, 50]
+}
+
+test "the largest numbers don't overflow" {
+  var state = State.new()
+  most = Int.max_value()
+  expect state.try_call(most, [up("a", most), up("a", most)]) fails Refusal { .. }
+  _ = state.try_call(most, [up("a", most)])
+  expect state.try_call(most, [up("a", 0)]) fails Refusal { .. }
+  expect state.reasons() == [no_room("a", 0), no_room("a", -most)]
+}
