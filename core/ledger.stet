@@ -61,6 +61,25 @@ pub fn Ledger.add(edit self, id: CallId, take call: Call) {
   @calls[id] = call
 }
 
+// Removes each of these calls.
+pub fn Ledger.remove_all(edit self, ids: [CallId]) {
+  claim every id: CallId {
+    @calls.get(id) == if ids.has(id) { none } else { (old @calls).get(id) }
+  }
+
+  claim every link: Text { @reserved(link) <= (old self).reserved(link) }
+
+  for at, next in ids {
+    invariant every id: CallId {
+      @calls.get(id) == if ids[..at].has(id) { none } else { (old @calls).get(id) }
+    }
+
+    invariant every link: Text { @reserved(link) <= (old self).reserved(link) }
+
+    _ = @remove(next)
+  }
+}
+
 // Gives back what the call reserved and returns the call, or returns none if it isn't here.
 pub fn Ledger.remove(edit self, id: CallId) -> Call? {
   claim result == (old @calls).get(id) and not @calls.has(id)

@@ -69,8 +69,20 @@ pub fn Links.hear_all(edit self, reports: [Report], asked_at: Tick, now: Tick) {
   proved require asked_at < now
   claim every report in reports { @is_no_better_than(report) }
 
+  // A link only goes down if the service says so.
+  claim every link: Text {
+    if (old self).is_up(link) and not @is_up(link) {
+      any report in reports { report.name == link and not report.is_up }
+    }
+  }
+
   for at, report in reports {
     invariant every earlier in reports[..at] { @has_fresh(earlier, asked_at) }
+    invariant every link: Text {
+      if (old self).is_up(link) and not @is_up(link) {
+        any earlier in reports[..at] { earlier.name == link and not earlier.is_up }
+      }
+    }
 
     @hear(report, asked_at, now)
   }

@@ -1,6 +1,6 @@
-// Why a call was refused, for controllers to match on and for operators to read.
+// Why a call was refused or dropped, for controllers to match on and for operators to read.
 
-import ./ledger { Request }
+import ./ledger { CallId, Request }
 
 // `headroom` is what the link had left for the call. It's negative if the link's capacity has been
 // lowered below its use.
@@ -10,6 +10,12 @@ pub data Shortage { link: Text, headroom: Int }
 pub type Reason = no_room(Shortage) | link_down(Text)
 
 pub data Refusal { request: Request, reason: Reason }
+
+// `link_down` names the first link of the call's path that's down.
+pub type Cause = link_down(Text)
+
+// A call whose bandwidth was freed without its controller asking. It has to be hung up.
+pub data Drop { id: CallId, request: Request, cause: Cause }
 
 pub Reason is Shown {
   fn text(self) -> Text {
@@ -22,6 +28,18 @@ pub Reason is Shown {
 
 pub Refusal is Shown {
   fn text(self) -> Text { "refused {describe(@request)}: {@reason}" }
+}
+
+pub Cause is Shown {
+  fn text(self) -> Text {
+    match self {
+      :link_down(link) => "link {link} is down"
+    }
+  }
+}
+
+pub Drop is Shown {
+  fn text(self) -> Text { "dropped {describe(@request)}: {@cause}" }
 }
 
 fn describe(request: Request) -> Text {

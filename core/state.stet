@@ -1,11 +1,11 @@
-// Decides which calls are admitted. Each method is one step that no other task can interrupt, and
-// none of them talks to the service.
+// Decides which calls are admitted and dropped. Each method is one step that no other task can
+// interrupt, and none of them talks to the service.
 
 must only panic explicitly
 
 import ./ledger { Amount, Call, CallId, Kbps, Ledger, Request, load }
 import ./links { Links, Report, Tick }
-import ./outcomes { Reason, Refusal, Shortage }
+import ./outcomes { Cause, Drop, Reason, Refusal, Shortage }
 
 // What an operator sees of a link, in kilobits a second. `headroom` is 0 if the link is down, and
 // negative if its capacity has been lowered below its use.
@@ -15,10 +15,23 @@ pub type State {
   ledger: Ledger = Ledger.new(),
   links: Links = Links.new(),
   refusals: List<Refusal> = [],
+  drops: List<Drop> = [],
   pub readonly now: Tick = 0,
 }
   // A call's id is the time of the answer that admitted it, so no id is used twice.
   claim every id, _ in @ledger.calls { Int(id) <= @now }
+
+  // No call holds a link that's down.
+  claim every _, call in @ledger.calls {
+    every link in call.path { @links.is_up(link) }
+  }
+
+  // Unless it's released, a call stays as it is or its controller is told.
+  claim every method except [release] {
+    every id, call in old @ledger.calls {
+      @ledger.calls.get(id) == call or any drop in @drops { drop.id == id }
+    }
+  }
 
   // No step takes a link past its capacity, or adds to one that's already past it.
   claim every method {
@@ -60,6 +73,8 @@ pub fn State.admit(edit self, request: Request, path: [Report], asked_at: Tick) 
   claim if fails {
     every id, _ in @ledger.calls { (old @ledger).calls.has(id) }
   }
+
+  claim @drops_only_for(path, old @ledger)
 
   @hear(path, asked_at)
   call = Call { request, path: path.map(report => report.name) }
@@ -108,14 +123,49 @@ pub fn State.refusals(self) -> List<Refusal> { @refusals }
 
 pub fn State.take_refusals(edit self) -> List<Refusal> { replace(edit @refusals, []) }
 
-// Takes in one answer from the service.
+// Returns the calls that have been dropped since this was last called.
+pub fn State.take_drops(edit self) -> List<Drop> {
+  claim result == old @drops and @drops.is_empty()
+
+  replace(edit @drops, [])
+}
+
+// Takes in one answer from the service, and drops the calls on any link that has gone down.
 fn State.hear(edit self, reports: [Report], asked_at: Tick) {
   proved require asked_at <= @now
-  claim @now == old @now + 1 and @refusals == old @refusals and identical(@ledger, old @ledger)
+  claim @now == old @now + 1 and @refusals == old @refusals
+  claim every id, call in @ledger.calls { (old @ledger).calls.get(id) == call }
+  claim @drops_only_for(reports, old @ledger)
   claim every report in reports { @links.is_no_better_than(report) }
 
+  has_link_failed = reports.any(report => not report.is_up and @links.is_up(report.name))
   @now += 1
   @links.hear_all(reports, asked_at, @now)
+  if has_link_failed {
+    drop_calls(
+      edit @ledger,
+      edit @drops,
+      (_, call) => call.path
+        .first_where(link => not @links.is_up(link))
+        .map(link => Cause.link_down(link)),
+    )
+  }
+}
+
+// Frees each call for which there's a cause, and adds it to `drops`.
+fn drop_calls(
+  edit ledger: Ledger,
+  edit drops: List<Drop>,
+  cause_of: pure fn(CallId, Call) -> Cause?,
+) {
+  dropped = ledger.calls.filter_map((id, call) => Drop {
+    id,
+    request: call.request,
+    cause: try cause_of(id, call),
+  })
+
+  ledger.remove_all(dropped.map(drop => drop.id))
+  drops.append(dropped)
 }
 
 fn State.headroom(self, link: Str) -> Int { @links.capacity(link) - @ledger.reserved(link) }
@@ -142,6 +192,14 @@ fn State.find_obstacle(self, path: [Text], kbps: Kbps) -> Reason? {
   }
 
   none
+}
+
+// Whether each call that's gone from `before` crossed a link that these reports say is down.
+spec fn State.drops_only_for(self, reports: [Report], before: Ledger) -> Bool {
+  every id, call in before.calls {
+    @ledger.calls.has(id)
+      or any report in reports { not report.is_up and call.path.has(report.name) }
+  }
 }
 
 // Whether every link of the path is up, and would be within its capacity with the call on it.

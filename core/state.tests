@@ -77,3 +77,27 @@ test "the largest numbers don't overflow" {
   expect state.try_call(most, [up("a", 0)]) fails Refusal { .. }
   expect state.reasons() == [no_room("a", 0), no_room("a", -most)]
 }
+
+test "news of a link that's down drops the calls that cross it, on all of their links" {
+  var state = State.new()
+  crossing = state.try_call(100, [up("a", 1000), up("b", 1000)])
+  elsewhere = state.try_call(30, [up("a", 1000), up("c", 1000)])
+
+  expect state.try_call(1, [down("b")]) fails Refusal { .. }
+  expect state.holds(elsewhere) and state.headrooms() == [970, 0, 970]
+
+  drops = state.take_drops()
+  expect drops.map(drop => drop.id) == [crossing]
+  expect "{drops[0]}" == "dropped call (ann to bo, 100 kbps): link b is down"
+  expect state.take_drops().is_empty()
+}
+
+test "releasing a dropped call changes nothing, even after its link is back and full" {
+  var state = State.new()
+  dropped = state.try_call(100, [up("a", 100)])
+  expect state.try_call(1, [down("a")]) fails Refusal { .. }
+  _ = state.try_call(100, [up("a", 100)])
+
+  expect not state.release(dropped)
+  expect state.headrooms() == [0]
+}
