@@ -6,6 +6,11 @@ import ./ledger { CallId, Request }
 // lowered below its use.
 pub data Shortage { link: Text, headroom: Int }
 
+// Why the link-status service gave no usable answer. The last two say nothing about the service:
+// the request couldn't leave this program, or the task that made it was canceled or ran out of
+// time.
+pub type Trouble = no_answer(Text) | bad_answer(Text) | not_asked(Text) | canceled
+
 // The first two are about the first link of the path that couldn't carry the call.
 pub type Reason = no_room(Shortage) | link_down(Text)
 
@@ -16,6 +21,17 @@ pub type Cause = link_down(Text)
 
 // A call whose bandwidth was freed without its controller asking. It has to be hung up.
 pub data Drop { id: CallId, request: Request, cause: Cause }
+
+pub Trouble is Shown {
+  fn text(self) -> Text {
+    match self {
+      :no_answer(detail) => "the link-status service didn't answer: {detail}"
+      :bad_answer(detail) => "the link-status service gave a bad answer: {detail}"
+      :not_asked(detail) => "the link-status service couldn't be asked: {detail}"
+      :canceled => "the wait for the link-status service was canceled"
+    }
+  }
+}
 
 pub Reason is Shown {
   fn text(self) -> Text {

@@ -1,0 +1,74 @@
+// Asks the link-status service. This is the package's only way out, and it goes through
+// `grants.Site`, so the host program chooses the address and the requests that are allowed.
+
+import grants
+import json { Json }
+import tasks
+import web
+import ./ledger { Amount }
+import ./links { Report }
+import ./outcomes { Trouble }
+
+// The wait between two attempts.
+const pause = 100ms
+
+pub type Attempts = Int where it >= 1
+
+// `name` is what the host's grant calls the service, and `timeout` limits each attempt.
+pub data Service { name: Text = "link-status", timeout: Duration = 2s, attempts: Attempts = 3 }
+
+// No field has a default, since a guess could admit a call that doesn't fit.
+data Answer is Json { links: List<LinkJson> }
+data LinkJson is Json { name: Text, capacity_kbps: Amount, up: Bool }
+
+// Returns the links between two endpoints in order, or none if there's no path.
+internal fn Service.path(self, from: Str, to: Str) -> List<Report>? fails Trouble {
+  @with_retries(() => {
+    response = @get("/path?from={from}&to={to}")
+    if response.status == 404 { none } else { some(reports_in(response)) }
+  })
+}
+
+internal fn Service.all_links(self) -> List<Report> fails Trouble {
+  @with_retries(() => reports_in(@get("/links")))
+}
+
+// `web.Retry` wouldn't ask again after a garbled answer, and it silently stops early when the
+// caller's deadline is near. Either would have calls dropped for a single fault.
+fn Service.with_retries<T: Owned>(self, ask: fn() -> T fails Trouble) -> T fails Trouble {
+  var trouble = Trouble.canceled
+  for attempt in 0..@attempts {
+    if attempt > 0 and tasks.sleep(pause) is not :woke { break }
+
+    return ask() catch e {
+      // If the host allows fewer requests than there are attempts, the last real one decides.
+      if e is :not_asked(_) {
+        fail if attempt == 0 { e } else { trouble }
+      }
+
+      trouble = e
+      continue
+    }
+  }
+
+  // The caller's own deadline looks like a timeout.
+  fail if tasks.is_canceled() { :canceled } else { trouble }
+}
+
+fn Service.get(self, path: Href) -> web.Response fails Trouble {
+  outcome = grants.SiteClient { service: @name, timeout: @timeout }.send(path, web.Request {})
+  match outcome {
+    :response(response) => response
+    :too_large(_, _) => fail :bad_answer(outcome.describe())
+    :invalid(_) | :not_sent(:not_granted | :denied | :too_many | :no_turn(_) | :no_credential) =>
+      fail :not_asked(outcome.describe())
+    :not_sent(_) | :truncated(_, _) | :lost(_) | :timed_out => fail :no_answer(outcome.describe())
+    :canceled(_) => fail :canceled
+  }
+}
+
+fn reports_in(response: web.Response) -> List<Report> fails Trouble {
+  if response.status != 200 { fail :bad_answer("status {response.status}") }
+  answer = json.decode<Answer>(response.body) catch e { fail :bad_answer("{e}") }
+  answer.links.map(link => Report { name: link.name, capacity: link.capacity_kbps, is_up: link.up })
+}
