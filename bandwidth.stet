@@ -1,3 +1,72 @@
 // Admits calls by reserving bandwidth on every link of their path, or on none.
 
 pub module
+
+import grants
+import tasks
+import ./ledger
+import ./links
+import ./outcomes
+import ./service
+import ./state { State }
+
+pub type Kbps = ledger.Kbps
+pub type CallId = ledger.CallId
+pub type Request = ledger.Request
+pub type Service = service.Service
+pub type Attempts = service.Attempts
+pub type Refusal = outcomes.Refusal
+pub type Reason = outcomes.Reason
+pub type Shortage = outcomes.Shortage
+pub type Trouble = outcomes.Trouble
+pub type Drop = outcomes.Drop
+pub type Cause = outcomes.Cause
+pub type LinkUse = state.LinkUse
+
+// Callers have no use for these, but Network's internal operations mention them.
+pub type Amount = ledger.Amount
+pub type Report = links.Report
+
+// The reservations, which all of a program's tasks and cores share.
+pub locked port Network = State
+
+default Network = State.new()
+
+// Asks the service for the call's path, and reserves its bandwidth on every link of it. A call
+// that's refused holds nothing, and is added to `refusals`.
+pub fn admit(request: Request, link_status: Service = Service {}) -> CallId fails Refusal
+    uses Network, grants.Site, Clock, tasks {
+  asked_at = Network.now()
+  answer = link_status.path(request.from, request.to) catch trouble {
+    fail refuse(request, :service_failed(trouble))
+  }
+
+  path = answer else fail refuse(request, :no_path)
+  Network.admit(request, path, asked_at)
+}
+
+fn refuse(request: Request, reason: Reason) -> Refusal {
+  refusal = Refusal { request, reason }
+  Network.refuse(refusal)
+  refusal
+}
+
+// Ends a call, and gives back what it reserved. Returns false, and changes nothing, if it was
+// already released or dropped.
+pub fn release(call: CallId) -> ignorable Bool uses Network { Network.release(call) }
+
+// Whether the call still has its bandwidth.
+pub fn holds(call: CallId) -> Bool uses Network { Network.holds(call) }
+
+// Returns the calls that have been dropped since this was last called. Hang them up, since their
+// bandwidth may be given to other calls.
+pub fn take_drops() -> List<Drop> uses Network { Network.take_drops() }
+
+// Returns each link that the service has reported, with its headroom.
+pub fn usage() -> List<LinkUse> uses Network { Network.usage() }
+
+// Returns the refusals, oldest first. They're kept until `take_refusals` is called.
+pub fn refusals() -> List<Refusal> uses Network { Network.refusals() }
+
+// Returns the refusals, and forgets them.
+pub fn take_refusals() -> List<Refusal> uses Network { Network.take_refusals() }

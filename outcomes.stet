@@ -12,7 +12,7 @@ pub data Shortage { link: Text, headroom: Int }
 pub type Trouble = no_answer(Text) | bad_answer(Text) | not_asked(Text) | canceled
 
 // The first two are about the first link of the path that couldn't carry the call.
-pub type Reason = no_room(Shortage) | link_down(Text)
+pub type Reason = no_room(Shortage) | link_down(Text) | no_path | service_failed(Trouble)
 
 pub data Refusal { request: Request, reason: Reason }
 
@@ -38,6 +38,8 @@ pub Reason is Shown {
     match self {
       :no_room(shortage) => "link {shortage.link} has {shortage.headroom} kbps of headroom"
       :link_down(link) => "link {link} is down"
+      :no_path => "there's no path between the endpoints"
+      :service_failed(trouble) => "{trouble}"
     }
   }
 }

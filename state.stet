@@ -1,6 +1,8 @@
 // Decides which calls are admitted and dropped. Each method is one step that no other task can
 // interrupt, and none of them talks to the service.
 
+pub module
+
 must only panic explicitly
 
 import ./ledger { Amount, Call, CallId, Kbps, Ledger, Request, load }
@@ -9,14 +11,14 @@ import ./outcomes { Cause, Drop, Reason, Refusal, Shortage }
 
 // What an operator sees of a link, in kilobits a second. `headroom` is 0 if the link is down, and
 // negative if its capacity has been lowered below its use.
-pub data LinkUse { name: Text, is_up: Bool, capacity: Amount, reserved: Amount, headroom: Int }
+pub data LinkUse { name: Text, is_up: Bool, capacity: Int, reserved: Int, headroom: Int }
 
-pub type State {
+pub port type State {
   ledger: Ledger = Ledger.new(),
   links: Links = Links.new(),
   refusals: List<Refusal> = [],
   drops: List<Drop> = [],
-  pub readonly now: Tick = 0,
+  now: Tick = 0,
 }
   // A call's id is the time of the answer that admitted it, so no id is used twice.
   claim every id, _ in @ledger.calls { Int(id) <= @now }
@@ -42,9 +44,12 @@ pub type State {
 
 pub fn State.new() -> State { State {} }
 
+// Returns the time. Read it just before asking the service, and pass it in with the answer.
+internal fn State.now(self) -> Tick { @now }
+
 // Reserves the call's bandwidth on every link of `path`, which is the service's answer to a
 // question that was asked at `asked_at`. If it can't, it reserves nothing and records why.
-pub fn State.admit(edit self, request: Request, path: [Report], asked_at: Tick) -> CallId
+internal fn State.admit(edit self, request: Request, path: [Report], asked_at: Tick) -> CallId
     fails Refusal {
   require asked_at <= @now
   spec names = path.map(report => report.name)
@@ -89,8 +94,11 @@ pub fn State.admit(edit self, request: Request, path: [Report], asked_at: Tick) 
   id
 }
 
+// Records a refusal that was decided without a path.
+internal fn State.refuse(edit self, take refusal: Refusal) { @refusals.push(refusal) }
+
 // Gives back what the call reserved. Returns false, and changes nothing, if it's already gone.
-pub fn State.release(edit self, id: CallId) -> Bool {
+internal fn State.release(edit self, id: CallId) -> Bool {
   claim result == (old @ledger).calls.has(id) and not @ledger.calls.has(id)
   claim every other: CallId {
     other == id or @ledger.calls.get(other) == (old @ledger).calls.get(other)
@@ -107,9 +115,9 @@ pub fn State.release(edit self, id: CallId) -> Bool {
   @ledger.remove(id) is not none
 }
 
-pub fn State.holds(self, id: CallId) -> Bool { @ledger.calls.has(id) }
+internal fn State.holds(self, id: CallId) -> Bool { @ledger.calls.has(id) }
 
-pub fn State.usage(self) -> List<LinkUse> {
+internal fn State.usage(self) -> List<LinkUse> {
   @links.names().map(name => LinkUse {
     name,
     is_up: @links.is_up(name),
@@ -119,12 +127,12 @@ pub fn State.usage(self) -> List<LinkUse> {
   })
 }
 
-pub fn State.refusals(self) -> List<Refusal> { @refusals }
+internal fn State.refusals(self) -> List<Refusal> { @refusals }
 
-pub fn State.take_refusals(edit self) -> List<Refusal> { replace(edit @refusals, []) }
+internal fn State.take_refusals(edit self) -> List<Refusal> { replace(edit @refusals, []) }
 
 // Returns the calls that have been dropped since this was last called.
-pub fn State.take_drops(edit self) -> List<Drop> {
+internal fn State.take_drops(edit self) -> List<Drop> {
   claim result == old @drops and @drops.is_empty()
 
   replace(edit @drops, [])
@@ -214,6 +222,7 @@ spec fn State.can_carry(self, path: [Text], kbps: Int) -> Bool {
 spec fn State.is_first_obstacle(self, reason: Reason, path: [Text], kbps: Int) -> Bool {
   any at in 0..path.size {
     @can_carry(path[..at], kbps) and match reason {
+      :no_path | :service_failed(_) => false
       :link_down(link) => link == path[at] and not @links.is_up(link)
       :no_room(Shortage { link, headroom }) => link == path[at]
         and headroom < kbps
