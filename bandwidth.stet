@@ -58,8 +58,26 @@ pub fn release(call: CallId) -> ignorable Bool uses Network { Network.release(ca
 // Whether the call still has its bandwidth.
 pub fn holds(call: CallId) -> Bool uses Network { Network.holds(call) }
 
-// Returns the calls that have been dropped since this was last called. Hang them up, since their
-// bandwidth may be given to other calls.
+// Asks the service about every link, and drops the calls on those that are down. If the service
+// gives no usable answer in any of its attempts, it drops all of the calls. Call it regularly.
+//
+// It returns what `take_drops` would, which includes the calls that an admission has dropped. It
+// fails with `:not_asked` or `:canceled`, and changes nothing, if the fault isn't the service's.
+pub fn refresh(link_status: Service = Service {}) -> List<Drop> fails Trouble
+    uses Network, grants.Site, Clock, tasks {
+  asked_at = Network.now()
+  Network.review(link_status.all_links(), asked_at) catch trouble {
+    match trouble {
+      :no_answer(_) | :bad_answer(_) => Network.lose_service(trouble, asked_at)
+      :not_asked(_) | :canceled => fail trouble
+    }
+  }
+
+  take_drops()
+}
+
+// Returns the dropped calls that haven't been returned yet, without asking the service. Hang them
+// up, since their bandwidth may be given to other calls.
 pub fn take_drops() -> List<Drop> uses Network { Network.take_drops() }
 
 // Returns each link that the service has reported, with its headroom.

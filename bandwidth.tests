@@ -74,3 +74,61 @@ test "any text can name an endpoint" (from: Text, to: Text) {
   grants.Site.set_path(from, to, ["only"])
   expect admit(call(from, to, 1)) succeeds
 }
+
+test "a refresh drops the calls on a link that has gone down, and no others" {
+  set_up_campus()
+  crossing = admit(call("ann", "bo", 100))
+  elsewhere = admit(call("cy", "di", 30))
+  expect refresh().is_empty()
+
+  grants.Site.take_down("core")
+  expect refresh()
+    == [Drop { id: crossing, request: call("ann", "bo", 100), cause: :link_down("core") }]
+  expect holds(elsewhere) and total_reserved() == 30
+  expect not release(crossing) and refresh().is_empty()
+}
+
+test "a refresh also returns the calls that an admission dropped" {
+  set_up_campus()
+  id = admit(call("ann", "bo", 100))
+  grants.Site.take_down("core")
+  expect admit(call("cy", "bo", 100)) fails Refusal { .. }
+  expect total_reserved() == 0
+
+  grants.Site.bring_up("core")
+  expect refresh().map(drop => drop.id) == [id]
+}
+
+test "a refresh shows a lowered capacity, and keeps the calls" {
+  set_up_campus()
+  id = admit(call("ann", "bo", 300))
+  grants.Site.set_link("core", 200)
+  expect refresh().is_empty() and holds(id)
+  expect usage().map(link => link.headroom) == [700, -100, 1000]
+}
+
+test "a service that fails in the middle of a call frees what the call held" {
+  set_up_campus()
+  grants.Site.fail_after(2, each(Fault.all))
+  id = admit(call("ann", "bo", 500))
+  expect refresh().is_empty()
+
+  drops = refresh()
+  expect drops.map(drop => drop.id) == [id] and drops[0].cause is :service_failed(_)
+  expect total_reserved() == 0
+
+  grants.Site.recover()
+  _ = admit(call("cy", "bo", 500))
+  expect not release(id) and reserved_on("core") == 500
+}
+
+test "a refresh that's cut short or isn't allowed drops nothing" {
+  set_up_campus()
+  id = admit(call("ann", "bo", 100))
+  grants.Site.fail_after(0, :silence)
+  expect tasks.limit_waits(each(0s, 1s, 2050ms, 5s), () => refresh()) fails :canceled
+
+  grants.Site.send.answer_next(:ok(:not_sent(:not_granted)))
+  expect refresh() fails :not_asked(_)
+  expect holds(id) and total_reserved() == 200
+}

@@ -17,7 +17,7 @@ pub type Reason = no_room(Shortage) | link_down(Text) | no_path | service_failed
 pub data Refusal { request: Request, reason: Reason }
 
 // `link_down` names the first link of the call's path that's down.
-pub type Cause = link_down(Text)
+pub type Cause = link_down(Text) | service_failed(Trouble)
 
 // A call whose bandwidth was freed without its controller asking. It has to be hung up.
 pub data Drop { id: CallId, request: Request, cause: Cause }
@@ -52,6 +52,7 @@ pub Cause is Shown {
   fn text(self) -> Text {
     match self {
       :link_down(link) => "link {link} is down"
+      :service_failed(trouble) => "{trouble}"
     }
   }
 }

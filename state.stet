@@ -7,7 +7,7 @@ must only panic explicitly
 
 import ./ledger { Amount, Call, CallId, Kbps, Ledger, Request, load }
 import ./links { Links, Report, Tick }
-import ./outcomes { Cause, Drop, Reason, Refusal, Shortage }
+import ./outcomes { Cause, Drop, Reason, Refusal, Shortage, Trouble }
 
 // What an operator sees of a link, in kilobits a second. `headroom` is 0 if the link is down, and
 // negative if its capacity has been lowered below its use.
@@ -113,6 +113,34 @@ internal fn State.release(edit self, id: CallId) -> Bool {
   }
 
   @ledger.remove(id) is not none
+}
+
+// Takes in the service's list of all links. A link that it no longer lists counts as down.
+internal fn State.review(edit self, listed: [Report], asked_at: Tick) {
+  require asked_at <= @now
+  claim every report in listed { @links.is_no_better_than(report) }
+
+  names = Set.of(listed.map(report => report.name))
+
+  // A link that has been reported since the question was asked may be newer than the list.
+  unlisted =
+    @links.names().filter(name => not names.has(name) and @links.is_quiet_since(name, asked_at))
+  gone = unlisted.map(name => Report { name, capacity: @links.capacity(name), is_up: false })
+  @hear(listed + gone, asked_at)
+}
+
+// Drops the calls that were there at `asked_at`, when the service was asked in vain. One that has
+// been admitted since then has had a later answer.
+internal fn State.lose_service(edit self, trouble: Trouble, asked_at: Tick) {
+  claim every id: CallId {
+    @ledger.calls.get(id) == if Int(id) <= asked_at { none } else { (old @ledger).calls.get(id) }
+  }
+
+  drop_calls(edit @ledger, edit @drops, (id, _) => if Int(id) <= asked_at {
+    :service_failed(trouble)
+  } else {
+    none
+  })
 }
 
 internal fn State.holds(self, id: CallId) -> Bool { @ledger.calls.has(id) }

@@ -101,3 +101,25 @@ test "releasing a dropped call changes nothing, even after its link is back and 
   expect not state.release(dropped)
   expect state.headrooms() == [0]
 }
+
+test "a link that's no longer listed is down, unless it may be newer than the list" {
+  var state = State.new()
+  stale = state.try_call(10, [up("old", 100)])
+  asked_at = state.now()
+  fresh = state.try_call(10, [up("new", 100)])
+
+  state.review([], asked_at)
+  expect not state.holds(stale) and state.holds(fresh)
+  expect state.usage().map(link => link.is_up) == [false, true]
+}
+
+test "an unanswered question doesn't drop a call that was admitted in the meantime" {
+  var state = State.new()
+  earlier = state.try_call(10, [up("a", 100)])
+  asked_at = state.now()
+  _ = state.try_call(30, [up("a", 100)])
+
+  state.lose_service(:no_answer("timed out"), asked_at)
+  expect state.take_drops().map(drop => drop.id) == [earlier]
+  expect state.headrooms() == [70]
+}
