@@ -31,8 +31,8 @@ pub fn FakeService.set_link(edit self, name: Str, capacity_kbps: Int) {
 
 // Sets the path in one direction. Its links have to be added first.
 pub fn FakeService.set_path(edit self, from: Str, to: Str, take links: List<Text>) {
-  require links.all(link => @links.has(link))
-
+  // With a `require` here, tests that also use `tasks.isolated` fail to build.
+  if links.first_where(link => not @links.has(link)) is some(link) { panic("no link named {link}") }
   @paths[(from, to)] = links
 }
 

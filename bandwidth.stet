@@ -21,6 +21,7 @@ pub type Shortage = outcomes.Shortage
 pub type Trouble = outcomes.Trouble
 pub type Drop = outcomes.Drop
 pub type Cause = outcomes.Cause
+pub type Gone = outcomes.Gone
 pub type LinkUse = state.LinkUse
 
 // Callers have no use for these, but Network's internal operations mention them.
@@ -49,6 +50,36 @@ fn refuse(request: Request, reason: Reason) -> Refusal {
   refusal = Refusal { request, reason }
   Network.refuse(refusal)
   refusal
+}
+
+// The bandwidth of a call that's still being set up, as while it rings. Code doesn't compile unless
+// each path confirms it, releases it or hands it on. Until then it counts as any other call, and
+// `id` is how a `Drop` would name it.
+pub unique type Pending { pub readonly id: CallId, backstop: Backstop } must finish
+
+// `must finish` doesn't cover a panic, or a limit that stops the task.
+unique type Backstop { id: CallId } cleanup Network.release(id)
+
+// Works like `admit`, for a call that may yet not go ahead.
+pub fn reserve(request: Request, link_status: Service = Service {}) -> Pending fails Refusal
+    uses Network, grants.Site, Clock, tasks {
+  id = admit(request, link_status)
+  Pending { id, backstop: Backstop { id } }
+}
+
+// Keeps the bandwidth until the call is released or dropped. Fails if that has already happened.
+pub fn Pending.confirm(take self) -> CallId fails Gone uses Network {
+  Pending { id, backstop } = take self
+  backstop.cancel_cleanup()
+  if not holds(id) { fail Gone { id } }
+  id
+}
+
+// Gives the bandwidth back.
+pub fn Pending.release(take self) uses Network {
+  Pending { id, backstop } = take self
+  release(id)
+  backstop.cancel_cleanup()
 }
 
 // Ends a call, and gives back what it reserved. Returns false, and changes nothing, if it was

@@ -1,3 +1,5 @@
+import sim
+
 with bandwidth
 
 // Ann and Cy each reach Bo through the core.
@@ -131,4 +133,45 @@ test "a refresh that's cut short or isn't allowed drops nothing" {
   grants.Site.send.answer_next(:ok(:not_sent(:not_granted)))
   expect refresh() fails :not_asked(_)
   expect holds(id) and total_reserved() == 200
+}
+
+test "a ringing call has its bandwidth, and keeps it only if it's confirmed" {
+  set_up_campus()
+  unanswered = reserve(call("ann", "bo", 500))
+  is_rival_admitted = {
+    _ = admit(call("cy", "bo", 1))
+    true
+  } catch _ {
+    false
+  }
+
+  unanswered.release()
+  expect not is_rival_admitted and total_reserved() == 0
+
+  id = reserve(call("ann", "bo", 500)).confirm()
+  expect holds(id) and total_reserved() == 1000
+}
+
+test "a call that's dropped while it rings can't be confirmed" {
+  set_up_campus()
+  pending = reserve(call("ann", "bo", 500))
+  id = pending.id
+  if each(true, false) { grants.Site.take_down("north") } else { grants.Site.fail_after(0) }
+  drops = refresh() catch _ { [] }
+
+  expect pending.confirm() fails Gone { .. }
+  expect drops.map(drop => drop.id) == [id] and total_reserved() == 0
+}
+
+test "a panic while a call rings gives its bandwidth back, but not a confirmed call's" {
+  sim.allow_panics(1)
+  set_up_campus()
+  expect tasks.isolated(() => {
+    _ = reserve(call("cy", "di", 30)).confirm()
+    pending = reserve(call("ann", "bo", 500))
+    if total_reserved() == 1030 { panic("a bug in the controller") }
+    _ = pending.confirm()
+  }) fails tasks.StopReport(_)
+
+  expect total_reserved() == 30
 }

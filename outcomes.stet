@@ -22,6 +22,9 @@ pub type Cause = link_down(Text) | service_failed(Trouble)
 // A call whose bandwidth was freed without its controller asking. It has to be hung up.
 pub data Drop { id: CallId, request: Request, cause: Cause }
 
+// A pending call couldn't be confirmed, since it no longer had its bandwidth.
+pub data Gone { id: CallId }
+
 pub Trouble is Shown {
   fn text(self) -> Text {
     match self {
@@ -59,6 +62,10 @@ pub Cause is Shown {
 
 pub Drop is Shown {
   fn text(self) -> Text { "dropped {describe(@request)}: {@cause}" }
+}
+
+pub Gone is Shown {
+  fn text(self) -> Text { "the call lost its bandwidth before it was confirmed" }
 }
 
 fn describe(request: Request) -> Text {
