@@ -1,0 +1,102 @@
+// Several callers at once, while requests and answers are lost, held up and reordered.
+
+import bandwidth { CallId, Request }
+import cores
+import grants
+import sim
+import tasks
+import web
+
+with bandwidth
+
+// Two paths that cross the same links in opposite orders, with room for two calls.
+fn set_up_campus() {
+  grants.Site.set_link("wide", 1000)
+  grants.Site.set_link("narrow", 250)
+  grants.Site.set_path("0", "bo", ["wide", "narrow"])
+  grants.Site.set_path("1", "bo", ["narrow", "wide"])
+}
+
+fn request(caller: Int) -> Request {
+  Request { name: "call {caller}", from: "{caller % 2}", to: "bo", kbps: 100 }
+}
+
+fn try_call(caller: Int) -> CallId? {
+  pending = bandwidth.reserve(request(caller)) catch _ { return none }
+  _ = tasks.sleep(10ms)
+  pending.confirm() catch _ { none }
+}
+
+fn has_exactly(calls: Int) -> Bool { bandwidth.usage().all(link => link.reserved == 100 * calls) }
+
+test "callers who race for the last room get exactly what there is" {
+  set_up_campus()
+  ids = simulate(only: [], () => tasks.map_index(4, try_call)).filter_map(id => id)
+  expect ids.size == 2 and has_exactly(2)
+  expect bandwidth.refusals().map(refusal => "{refusal.reason}")
+    == List.filled(2, "link narrow has 50 kbps of headroom")
+}
+
+test "of the cores that release one call at once, only one frees it" {
+  set_up_campus()
+  id = bandwidth.admit(request(0))
+  _ = bandwidth.admit(request(1))
+  freed = simulate(only: [], () => cores.map([id, id, id], each => bandwidth.release(each)))
+  expect freed.count(is_freed => is_freed) == 1 and has_exactly(1)
+}
+
+test "whatever fails, each call is either held in full or reported as dropped" {
+  set_up_campus()
+  first = bandwidth.admit(request(0))
+  (later, drops, _) = simulate(
+    () => tasks.all(
+      () => tasks.map_index(
+        3,
+        caller => tasks.limit_waits(sim.one_of([1m, 5ms]), () => try_call(caller)),
+      ),
+      () => bandwidth.refresh() catch _ { [] },
+      () => match Sim.below(3) {
+        0 => grants.Site.take_down("narrow")
+        1 => grants.Site.fail_after(1, :hang_up)
+        else => {}
+      },
+    )
+  )
+
+  told = (drops + bandwidth.take_drops()).map(drop => drop.id)
+  ids = [first].list() + later.filter_map(id => id)
+  expect ids.all(id => told.count(each => each == id) == if bandwidth.holds(id) { 0 } else { 1 })
+
+  held = ids.filter(bandwidth.holds)
+  expect held.size <= 2 and has_exactly(held.size)
+  for id in ids { bandwidth.release(id) }
+  expect has_exactly(0)
+}
+
+// Passes requests on to the fake service, but holds up its answers about paths.
+type SlowPaths {}
+
+SlowPaths is grants.Site {
+  fn send(self, service: Str, path: Str, request: web.Request) -> grants.Site.send {
+    answer = grants.Site.send(service, path, request)
+    if path.starts_with("/path") { _ = tasks.sleep(1s) }
+    answer
+  }
+}
+
+test "a slow answer doesn't admit a call onto a link that has since gone down or shrunk" {
+  set_up_campus()
+  is_down = each(true, false)
+  (id, _) = tasks.all(
+    () => with grants.Site = SlowPaths {} { try_call(0) },
+    () => {
+      _ = tasks.sleep(500ms)
+      if is_down { grants.Site.take_down("narrow") } else { grants.Site.set_link("narrow", 99) }
+      bandwidth.refresh()
+    },
+  )
+
+  expect id is none and has_exactly(0)
+  expect bandwidth.refusals().map(refusal => "{refusal.reason}")
+    == [if is_down { "link narrow is down" } else { "link narrow has 99 kbps of headroom" }]
+}
