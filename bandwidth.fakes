@@ -1,11 +1,12 @@
 // A link-status service for tests, which can fail in the middle of a call. A test that says
-// `with bandwidth` gets an empty one, and reaches its methods through `grants.Site`.
+// `with bandwidth` gets a new one and an empty network, and reaches the service's methods through
+// `grants.Site`.
 
 import json
 import sim
 import web
 
-with grants.Site = replaceable(FakeService {})
+with grants.Site = replaceable(FakeService {}), Network = replaceable(new_network())
 
 // How the service fails. `silence` keeps the caller waiting until it gives up, and `half_answer`
 // breaks off in the middle of the body.

@@ -28,10 +28,13 @@ pub type LinkUse = state.LinkUse
 pub type Amount = ledger.Amount
 pub type Report = links.Report
 
-// The reservations, which all of a program's tasks and cores share.
+// The reservations. A program provides one around all of its tasks and cores, as in
+// `with bandwidth.Network = bandwidth.new_network() { … }`. It has no default, since that would
+// need the host to trust this package with all of its rights.
 pub locked port Network = State
 
-default Network = State.new()
+// A CallId or a Pending only means something to the network that it came from.
+pub fn new_network() -> State { State.new() }
 
 // Asks the service for the call's path, and reserves its bandwidth on every link of it. A call
 // that's refused holds nothing, and is added to `refusals`.
