@@ -1,0 +1,81 @@
+#!/bin/sh
+# Runs the demo against a real HTTP server, which fails in the middle of the calls.
+set -e
+
+work=$(mktemp -d)
+server=
+trap 'kill $server 2>/dev/null || true; rm -rf "$work"' EXIT
+stet build demo/main.stet -o "$work/demo"
+
+# Waits until a file ($2) has some text ($1) on one line, or on as many as $3.
+wait_for() {
+  for _ in $(seq 300); do
+    if [ "$(grep -c "$1" "$2")" -ge "${3:-1}" ]; then return; fi
+    sleep 0.1
+  done
+  echo "never saw '$1' in:" && cat "$2" && exit 1
+}
+
+# Starts the service and the demo, runs the given command once the calls are up, and compares the
+# rest of the demo's output with standard input.
+scenario() {
+  cat > "$work/expected"
+  : > "$work/log"
+  : > "$work/out"
+  cp demo/service/* "$work"
+  timeout 100 python3 -u -m http.server 0 -b 127.0.0.1 -d "$work" > "$work/log" 2>&1 &
+  server=$!
+  wait_for Serving "$work/log"
+  port=$(sed -n 's/.* port \([0-9]*\) .*/\1/p' "$work/log")
+
+  LINK_STATUS_URL=http://127.0.0.1:$port timeout 60 "$work/demo" > "$work/out" &
+  demo=$!
+  wait_for watching "$work/out"
+  "$1"
+  wait $demo
+  stop_service
+
+  cat - "$work/expected" <<'END' | diff - "$work/out"
+admitted lecture
+admitted seminar
+refused tutorial (library to dorms, 2000 kbps): link core-dorms has 500 kbps of headroom
+admitted voice
+ended lecture
+  library-core: 7936 of 10000 kbps free
+  core-dorms: 2436 of 4500 kbps free
+watching 2 calls
+END
+}
+
+stop_service() {
+  kill $server 2>/dev/null || true
+  wait $server 2>/dev/null || true
+}
+
+take_link_down() {
+  sed '/core-dorms/s/true/false/' demo/service/links > "$work/next"
+  mv "$work/next" "$work/links"
+}
+
+# The demo has to have seen the list of links once, or it wouldn't show the gym's.
+stop_service_after_a_refresh() {
+  wait_for "GET /links" "$work/log" 2
+  stop_service
+}
+
+scenario take_link_down <<'END'
+dropped voice (library to dorms, 64 kbps): link core-dorms is down
+dropped seminar (library to dorms, 2000 kbps): link core-dorms is down
+  library-core: 10000 of 10000 kbps free
+  core-dorms: down
+  core-gym: 1000 of 1000 kbps free
+END
+
+why="the link-status service didn't answer: not sent, because the connection failed: connection refused"
+scenario stop_service_after_a_refresh <<END
+dropped voice (library to dorms, 64 kbps): $why
+dropped seminar (library to dorms, 2000 kbps): $why
+  library-core: 10000 of 10000 kbps free
+  core-dorms: 4500 of 4500 kbps free
+  core-gym: 1000 of 1000 kbps free
+END
