@@ -22,6 +22,7 @@ pub port type State {
 }
   // A call's id is the time of the answer that admitted it, so no id is used twice.
   claim every id, _ in @ledger.calls { Int(id) <= @now }
+  claim every method { @now >= old @now }
 
   // No call holds a link that's down.
   claim every _, call in @ledger.calls {
