@@ -2,8 +2,9 @@
 
 ## Open questions about the spec
 1. **What happens to the calls on a link whose capacity is lowered below its use?** SPEC.md says that a link's reserved total never exceeds its capacity, and also that the service may lower a capacity below current use. Both can't hold unless calls are cut off. It says that new calls are refused "until use falls", so the calls that are there stay, and the link's headroom is negative until enough of them end.
-2. **What does the link-status service speak?** SPEC.md gives no protocol, so this package defines two JSON requests.
-3. **Does "partway through" mean the admission or the conversation?** Both are covered. A failed admission holds nothing, and a check of the links that gets no usable answer frees the calls in progress.
+2. **What does the link-status service speak?** SPEC.md gives no protocol, so this package defines two JSON requests, which README.md gives.
+3. **Does "partway through" mean the admission or the conversation?** Both are covered. A failed admission holds nothing, and a `refresh` that gets no usable answer frees the calls in progress. So an outage of the service that outlasts the attempts ends every call on the campus.
+4. **What if the service reroutes a call in progress?** SPEC.md doesn't say. A call keeps the path that it was admitted on, and its path is never asked for again.
 
 ## Rules that must always hold
 1. A call holds its bandwidth on every link of its path, or on none.
@@ -13,3 +14,17 @@
 5. A pending reservation is never forgotten: it's confirmed, released or handed back.
 6. A call that fits is admitted. Operators can see why any other was refused, and the first link that lacked room.
 7. The package calls the service that the host names, and nothing else.
+
+## Other rules
+- A path that crosses a link twice reserves the bandwidth there twice. A path with no links is admitted, and reserves nothing.
+- A link has one capacity for both directions.
+- A call needs at least 1 kbps. Its name is only a label, so admitting the same request twice reserves twice.
+- A pending call counts as any other: it keeps its bandwidth when a capacity is lowered, it can be dropped, and it has no time limit. A panic in the code that holds it releases it.
+- A failure of the service during an admission refuses that call, and drops no other.
+- A link that `/links` no longer lists counts as down. A link that's down shows a headroom of 0.
+- If answers overlap in time, or one lists a link twice, the lower capacity counts and "down" beats "up", until a later request says otherwise.
+- An answer is unusable if its status is unexpected, a field is missing, a capacity is negative, or it's over the HTTP client's 16 MiB. It's asked for again as a lost one is, after 100 ms, whatever its Retry-After says.
+- A `refresh` that's canceled, or whose first request can't leave the program (as when the grant doesn't allow it), fails and drops nothing.
+- An unanswered `refresh` spares the calls that were admitted while it waited.
+- Calls that are dropped together are returned in no particular order.
+- Reservations are only kept in memory, so a restarted controller starts with none, and two processes don't share them.
