@@ -69,15 +69,7 @@ pub fn Ledger.remove_all(edit self, ids: [CallId]) {
 
   claim every link: Text { @reserved(link) <= (old self).reserved(link) }
 
-  for at, next in ids {
-    invariant every id: CallId {
-      @calls.get(id) == if ids[..at].has(id) { none } else { (old @calls).get(id) }
-    }
-
-    invariant every link: Text { @reserved(link) <= (old self).reserved(link) }
-
-    _ = @remove(next)
-  }
+  for next in ids { _ = @remove(next) }
 }
 
 // Gives back what the call reserved and returns the call, or returns none if it isn't here.

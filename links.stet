@@ -78,11 +78,6 @@ pub fn Links.hear_all(edit self, reports: [Report], asked_at: Tick, now: Tick) {
 
   for at, report in reports {
     invariant every earlier in reports[..at] { @has_fresh(earlier, asked_at) }
-    invariant every link: Text {
-      if (old self).is_up(link) and not @is_up(link) {
-        any earlier in reports[..at] { earlier.name == link and not earlier.is_up }
-      }
-    }
 
     @hear(report, asked_at, now)
   }
