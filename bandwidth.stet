@@ -40,6 +40,10 @@ pub fn new_network() -> State { State.new() }
 // that's refused holds nothing, and is added to `refusals`.
 pub fn admit(request: Request, link_status: Service = Service {}) -> CallId fails Refusal
     uses Network, grants.Site, Clock, tasks {
+  // An answer is dated from before its question, so that a slow one can't pass for the latest news.
+  claim before Network.now() { grants.Site.send never called }
+  claim before Network.admit(_, _, time) { last Network.now returned now and time == now }
+
   asked_at = Network.now()
   answer = link_status.path(request.from, request.to) catch trouble {
     fail refuse(request, :service_failed(trouble))
@@ -99,6 +103,12 @@ pub fn holds(call: CallId) -> Bool uses Network { Network.holds(call) }
 // fails with `:not_asked` or `:canceled`, and changes nothing, if the fault isn't the service's.
 pub fn refresh(link_status: Service = Service {}) -> List<Drop> fails Trouble
     uses Network, grants.Site, Clock, tasks {
+  // The question is dated from before it's asked, so that whatever is learned or admitted while it
+  // waits counts as newer.
+  claim before Network.now() { grants.Site.send never called }
+  claim before Network.review(_, time) { last Network.now returned now and time == now }
+  claim before Network.lose_service(_, time) { last Network.now returned now and time == now }
+
   asked_at = Network.now()
   Network.review(link_status.all_links(), asked_at) catch trouble {
     match trouble {

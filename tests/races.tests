@@ -1,6 +1,6 @@
 // Several callers at once, while requests and answers are lost, held up and reordered.
 
-import bandwidth { CallId, Request }
+import bandwidth { CallId, Drop, Request }
 import cores
 import grants
 import sim
@@ -73,13 +73,13 @@ test "whatever fails, each call is either held in full or reported as dropped" {
   expect has_exactly(0)
 }
 
-// Passes requests on to the fake service, but holds up its answers about paths.
-type SlowPaths {}
+// Passes requests on to the fake service at once, but holds up each answer for a second.
+type SlowAnswers {}
 
-SlowPaths is grants.Site {
+SlowAnswers is grants.Site {
   fn send(self, service: Str, path: Str, request: web.Request) -> grants.Site.send {
     answer = grants.Site.send(service, path, request)
-    if path.starts_with("/path") { _ = tasks.sleep(1s) }
+    _ = tasks.sleep(1s)
     answer
   }
 }
@@ -88,7 +88,7 @@ test "a slow answer doesn't admit a call onto a link that has since gone down or
   set_up_campus()
   is_down = each(true, false)
   (id, _) = tasks.all(
-    () => with grants.Site = SlowPaths {} { try_call(0) },
+    () => with grants.Site = SlowAnswers {} { try_call(0) },
     () => {
       _ = tasks.sleep(500ms)
       if is_down { grants.Site.take_down("narrow") } else { grants.Site.set_link("narrow", 99) }
@@ -99,4 +99,53 @@ test "a slow answer doesn't admit a call onto a link that has since gone down or
   expect id is none and has_exactly(0)
   expect bandwidth.refusals().map(refusal => "{refusal.reason}")
     == [if is_down { "link narrow is down" } else { "link narrow has 99 kbps of headroom" }]
+}
+
+// Calls `overtake` while a refresh waits for its answer, and returns what each of them did.
+fn during_slow_refresh<T: Owned>(overtake: fn() -> T) -> (List<Drop>, T) {
+  tasks.all(
+    () => with grants.Site = SlowAnswers {} { bandwidth.refresh() },
+    () => {
+      _ = tasks.sleep(500ms)
+      overtake()
+    },
+  )
+}
+
+test "a slow list of links doesn't undo newer bad news" {
+  set_up_campus()
+  is_down = each(true, false)
+  (_, id) = during_slow_refresh(() => {
+    if is_down { grants.Site.take_down("narrow") } else { grants.Site.set_link("narrow", 99) }
+    try_call(0)
+  })
+
+  expect id is none
+  expect bandwidth.usage().map(link => (link.is_up, link.capacity))
+    == [(true, 1000), if is_down { (false, 250) } else { (true, 99) }]
+}
+
+test "a link that's first reported while a refresh waits isn't taken to be down" {
+  set_up_campus()
+  (drops, id) = during_slow_refresh(() => {
+    grants.Site.set_link("new", 100)
+    grants.Site.set_path("0", "bo", ["new"])
+    try_call(0)
+  })
+
+  expect drops.is_empty() and id is some(call) and bandwidth.holds(call)
+  expect bandwidth.usage().all(link => link.is_up)
+}
+
+test "an unanswered refresh spares the call that was admitted while it waited" {
+  set_up_campus()
+  earlier = bandwidth.admit(request(0))
+  grants.Site.fail_after(0, :hang_up)
+  (drops, later) = during_slow_refresh(() => {
+    grants.Site.fail_after(1, :hang_up)
+    try_call(1)
+  })
+
+  expect drops.map(drop => drop.id) == [earlier]
+  expect later is some(call) and bandwidth.holds(call) and has_exactly(1)
 }
