@@ -1,4 +1,5 @@
 import sim
+import web
 
 with bandwidth
 
@@ -133,6 +134,15 @@ test "a refresh that's cut short or isn't allowed drops nothing" {
   grants.Site.send.answer_next(:ok(:not_sent(:not_granted)))
   expect refresh() fails :not_asked(_)
   expect holds(id) and total_reserved() == 200
+}
+
+test "a refresh that's cut short while a retry waits for the host's rate limit drops nothing" {
+  set_up_campus()
+  id = admit(call("ann", "bo", 100))
+  grants.Site.send.answer_next(:ok(web.reply(503)))
+  grants.Site.send.answer_next(:ok(:not_sent(:no_turn(each(:timed_out, :by_sibling)))))
+  expect refresh() fails :canceled
+  expect holds(id) and take_drops().is_empty()
 }
 
 test "a ringing call has its bandwidth, and keeps it only if it's confirmed" {

@@ -42,10 +42,8 @@ fn Service.with_retries<T: Owned>(self, ask: fn() -> T fails Trouble) -> T fails
 
     return ask() catch e {
       // If the host allows fewer requests than there are attempts, the last real one decides.
-      if e is :not_asked(_) {
-        fail if attempt == 0 { e } else { trouble }
-      }
-
+      if e is :not_asked(_) and attempt > 0 { break }
+      if e is :not_asked(_) | :canceled { fail e }
       trouble = e
       continue
     }
@@ -60,10 +58,11 @@ fn Service.get(self, path: Href) -> web.Response fails Trouble {
   match outcome {
     :response(response) => response
     :too_large(_, _) => fail :bad_answer(outcome.describe())
-    :invalid(_) | :not_sent(:not_granted | :denied | :too_many | :no_turn(_) | :no_credential) =>
+    :invalid(_) | :not_sent(:not_granted | :denied | :too_many | :no_credential) =>
       fail :not_asked(outcome.describe())
+    // `no_turn` means that the caller can't wait for the host's rate limit.
+    :canceled(_) | :not_sent(:no_turn(_)) => fail :canceled
     :not_sent(_) | :truncated(_, _) | :lost(_) | :timed_out => fail :no_answer(outcome.describe())
-    :canceled(_) => fail :canceled
   }
 }
 
