@@ -40,6 +40,9 @@ pub fn new_network() -> State { State.new() }
 // that's refused holds nothing, and is added to `refusals`.
 pub fn admit(request: Request, link_status: Service = Service {}) -> CallId fails Refusal
     uses Network, grants.Site, Clock, tasks {
+  claim before Service.get(asked, _) { asked == link_status }
+  claim before Service.path(_, from, to) { from == request.from and to == request.to }
+
   // An answer is dated from before its question, so that a slow one can't pass for the latest news.
   claim before Network.now() { grants.Site.send never called }
   claim before Network.admit(_, _, time) { last Network.now returned now and time == now }
@@ -70,6 +73,8 @@ unique type Backstop { id: CallId } cleanup Network.release(id)
 // Works like `admit`, for a call that may yet not go ahead.
 pub fn reserve(request: Request, link_status: Service = Service {}) -> Pending fails Refusal
     uses Network, grants.Site, Clock, tasks {
+  claim before admit(wanted, asked) { wanted == request and asked == link_status }
+
   id = admit(request, link_status)
   Pending { id, backstop: Backstop { id } }
 }
@@ -103,6 +108,8 @@ pub fn holds(call: CallId) -> Bool uses Network { Network.holds(call) }
 // fails with `:not_asked` or `:canceled`, and changes nothing, if the fault isn't the service's.
 pub fn refresh(link_status: Service = Service {}) -> List<Drop> fails Trouble
     uses Network, grants.Site, Clock, tasks {
+  claim before Service.get(asked, _) { asked == link_status }
+
   // The question is dated from before it's asked, so that whatever is learned or admitted while it
   // waits counts as newer.
   claim before Network.now() { grants.Site.send never called }

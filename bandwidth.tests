@@ -72,6 +72,26 @@ test "a silent service is waited for no longer than its attempts allow" {
   expect 6s <= Clock.monotonic() - start < 7s
 }
 
+test "the host's name, timeout and attempts are the ones that are used" {
+  sim.set_max_delay(0ms)
+  grants.Site.fail_after(0, :silence)
+  noc = Service { name: "noc", timeout: 10s, attempts: 2 }
+  request = call("ann", "bo", 1)
+  start = Clock.monotonic()
+  match each("admit", "reserve", "refresh") {
+    "admit" => expect admit(request, noc) fails Refusal { .. }
+    "reserve" => reserve(request, noc).release() catch _ {}
+    else => expect refresh(noc).is_empty()
+  }
+
+  expect grants.Site.send.calls.map(sent => sent.args.service) == ["noc", "noc"]
+  expect Clock.monotonic() - start == 2 * 10s + 100ms
+}
+
+test "the defaults are the ones that README.md gives" {
+  expect Service {} == Service { name: "link-status", timeout: 2s, attempts: 3 }
+}
+
 test "any text can name an endpoint" (from: Text, to: Text) {
   grants.Site.set_link("only", 1)
   grants.Site.set_path(from, to, ["only"])

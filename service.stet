@@ -54,6 +54,8 @@ fn Service.with_retries<T: Owned>(self, ask: fn() -> T fails Trouble) -> T fails
 }
 
 fn Service.get(self, path: Href) -> web.Response fails Trouble {
+  claim before grants.Site.send(name, _, request) { name == @name and request.timeout == @timeout }
+
   outcome = grants.SiteClient { service: @name, timeout: @timeout }.send(path, web.Request {})
   match outcome {
     :response(response) => response

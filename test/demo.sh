@@ -63,6 +63,13 @@ stop_service_after_a_refresh() {
   stop_service
 }
 
+# The server still accepts each request, but waits forever to open the pipe.
+hang_service_after_a_refresh() {
+  wait_for "GET /links" "$work/log" 2
+  mkfifo "$work/next"
+  mv "$work/next" "$work/links"
+}
+
 scenario take_link_down <<'END'
 dropped voice (library to dorms, 64 kbps): link core-dorms is down
 dropped seminar (library to dorms, 2000 kbps): link core-dorms is down
@@ -71,11 +78,17 @@ dropped seminar (library to dorms, 2000 kbps): link core-dorms is down
   core-gym: 1000 of 1000 kbps free
 END
 
-why="the link-status service didn't answer: not sent, because the connection failed: connection refused"
-scenario stop_service_after_a_refresh <<END
-dropped voice (library to dorms, 64 kbps): $why
-dropped seminar (library to dorms, 2000 kbps): $why
+# Runs a scenario ($1) in which the service stops answering, in the way that $2 describes.
+service_is_lost() {
+  scenario "$1" <<END
+dropped voice (library to dorms, 64 kbps): the link-status service didn't answer: $2
+dropped seminar (library to dorms, 2000 kbps): the link-status service didn't answer: $2
   library-core: 10000 of 10000 kbps free
   core-dorms: 4500 of 4500 kbps free
   core-gym: 1000 of 1000 kbps free
 END
+}
+
+service_is_lost stop_service_after_a_refresh \
+  "not sent, because the connection failed: connection refused"
+service_is_lost hang_service_after_a_refresh "no response in time"
