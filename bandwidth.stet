@@ -116,6 +116,25 @@ pub fn refresh(link_status: Service = Service {}) -> List<Drop> fails Trouble
   claim before Network.review(_, time) { last Network.now returned now and time == now }
   claim before Network.lose_service(_, time) { last Network.now returned now and time == now }
 
+  // The service is only given up on after every attempt that could be made, none of them canceled.
+  claim before Network.lose_service(_, _) {
+    Service.get never failed :canceled
+      and (Service.get.calls.size == link_status.attempts or Service.get failed :not_asked(_))
+  }
+
+  // If the fault is the service's, it's given up on. If not, nothing changes.
+  claim before Network.lose_service(trouble, _) { Service.all_links failed trouble }
+  claim after Service.all_links(_) failed :no_answer(_) | :bad_answer(_) {
+    Network.lose_service called
+  }
+
+  claim fails == Service.all_links failed :not_asked(_) | :canceled
+  claim if fails {
+    Network.review never called
+      and Network.lose_service never called
+      and Network.take_drops never called
+  }
+
   asked_at = Network.now()
   Network.review(link_status.all_links(), asked_at) catch trouble {
     match trouble {

@@ -145,6 +145,45 @@ test "a service that fails in the middle of a call frees what the call held" {
   expect not release(id) and reserved_on("core") == 500
 }
 
+test "a refresh drops every call after three unusable answers, of any kind" {
+  set_up_campus()
+  id = admit(call("ann", "bo", 100))
+  outcome = each(
+    web.SendResult.too_large(200, each(web.TooLarge.all)),
+    :truncated(200, :stalled),
+    :lost(:bad_headers),
+    :timed_out,
+    :not_sent(:timed_out),
+    :not_sent(:refused(:no_such_host)),
+    :not_sent(:untrusted(:wrong_host)),
+    web.reply(each(201, 302, 401, 404, 429, 500), `{"links":[]}`),
+  )
+
+  for _ in 0..3 { grants.Site.send.answer_next(:ok(outcome)) }
+  drops = refresh()
+  expect drops.map(drop => drop.id) == [id] and total_reserved() == 0
+  expect drops[0].cause is :service_failed(trouble) and match outcome {
+    :too_large(_, _) | :response(_) => trouble is :bad_answer(_)
+    else => trouble is :no_answer(_)
+  }
+}
+
+test "a request that can't leave the program isn't tried again, and drops nothing" {
+  set_up_campus()
+  id = admit(call("ann", "bo", 100))
+  outcome = each(
+    web.SendResult.invalid("no such address"),
+    :not_sent(:not_granted),
+    :not_sent(:denied),
+    :not_sent(:too_many),
+    :not_sent(:no_credential),
+  )
+
+  grants.Site.send.answer_next(:ok(outcome))
+  expect refresh() fails :not_asked(_)
+  expect holds(id)
+}
+
 test "a refresh that's cut short or isn't allowed drops nothing" {
   set_up_campus()
   id = admit(call("ann", "bo", 100))

@@ -38,7 +38,7 @@ internal fn Service.all_links(self) -> List<Report> fails Trouble {
 fn Service.with_retries<T: Owned>(self, ask: fn() -> T fails Trouble) -> T fails Trouble {
   var trouble = Trouble.canceled
   for attempt in 0..@attempts {
-    if attempt > 0 and tasks.sleep(pause) is not :woke { break }
+    if attempt > 0 and tasks.sleep(pause) is not :woke { fail :canceled }
 
     return ask() catch e {
       // If the host allows fewer requests than there are attempts, the last real one decides.
@@ -55,6 +55,9 @@ fn Service.with_retries<T: Owned>(self, ask: fn() -> T fails Trouble) -> T fails
 
 fn Service.get(self, path: Href) -> web.Response fails Trouble {
   claim before grants.Site.send(name, _, request) { name == @name and request.timeout == @timeout }
+
+  // A request that may have reached the service never passes for one that wasn't made.
+  claim if fails :not_asked(_) { grants.Site.send returned :ok(:not_sent(_) | :invalid(_)) }
 
   outcome = grants.SiteClient { service: @name, timeout: @timeout }.send(path, web.Request {})
   match outcome {

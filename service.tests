@@ -36,6 +36,13 @@ test "an answer that leaves anything to guess is rejected whole" {
   expect Service {}.path("ann", "bo") fails :bad_answer(_)
 }
 
+test "an answer over 16 MiB is unusable, even if it's valid" {
+  padded = two_links + " ".repeat((16 << 20) - two_links.size)
+  grants.Site.replies = [web.reply(200, padded), web.reply(200, padded + " ")]
+  expect Service { attempts: 1 }.all_links().size == 2
+  expect Service { attempts: 1 }.all_links() fails :bad_answer(_)
+}
+
 test "a passing fault is tried again, without waiting as long as the service asks" {
   fault = each(
     web.SendResult.timed_out,
