@@ -42,6 +42,7 @@ pub fn admit(request: Request, link_status: Service = Service {}) -> CallId fail
     uses Network, grants.Site, Clock, tasks {
   claim before Service.get(asked, _) { asked == link_status }
   claim before Service.path(_, from, to) { from == request.from and to == request.to }
+  claim never uses Network except [Network.now, Network.admit, Network.refuse]
 
   // An answer is dated from before its question, so that a slow one can't pass for the latest news.
   claim before Network.now() { grants.Site.send never called }
@@ -134,6 +135,13 @@ pub fn refresh(link_status: Service = Service {}) -> List<Drop> fails Trouble
       and Network.lose_service never called
       and Network.take_drops never called
   }
+
+  // No drop is taken without being returned, and none is left behind.
+  claim before Network.take_drops() {
+    Network.take_drops never called and (Network.review called or Network.lose_service called)
+  }
+
+  claim if succeeds { last Network.take_drops returned drops and result == drops }
 
   asked_at = Network.now()
   Network.review(link_status.all_links(), asked_at) catch trouble {

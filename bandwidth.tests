@@ -122,6 +122,23 @@ test "a refresh also returns the calls that an admission dropped" {
   expect refresh().map(drop => drop.id) == [id]
 }
 
+test "a drop is kept until it's returned, whatever else is called, and is returned once" {
+  set_up_campus()
+  id = admit(call("ann", "bo", 100))
+  grants.Site.take_down("north")
+  expect admit(call("ann", "bo", 100)) fails Refusal { .. }
+
+  expect take_refusals().size == 1 and not release(id)
+  expect admit(call("cy", "nobody", 1)) fails Refusal { .. }
+  reserve(call("cy", "di", 1)).release()
+  release(reserve(call("cy", "di", 1)).confirm())
+  expect tasks.limit_waits(0s, () => refresh()) fails :canceled
+
+  drops = if each(true, false) { refresh() } else { take_drops() }
+  expect drops.map(drop => drop.id) == [id]
+  expect take_drops().is_empty() and refresh().is_empty() and refusals().size == 1
+}
+
 test "a refresh shows a lowered capacity, and keeps the calls" {
   set_up_campus()
   id = admit(call("ann", "bo", 300))

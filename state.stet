@@ -36,6 +36,20 @@ pub port type State {
     }
   }
 
+  // A drop or a refusal stays on its list, in order, until it's taken.
+  claim every method except [take_drops] { begins_with(@drops, old @drops) }
+  claim every method except [take_refusals] { begins_with(@refusals, old @refusals) }
+
+  // A controller is never told to hang up a call that has its bandwidth, or told of one twice.
+  claim every drop in @drops { Int(drop.id) <= @now and not @ledger.calls.has(drop.id) }
+  claim @drops.all_distinct(drop => drop.id)
+
+  claim every method except [take_drops] {
+    every drop in @drops[(old @drops).size..] {
+      (old @ledger).calls.get(drop.id) is some(call) and call.request == drop.request
+    }
+  }
+
   // No step takes a link past its capacity, or adds to one that's already past it.
   claim every method {
     every link: Text {
@@ -96,7 +110,12 @@ internal fn State.admit(edit self, request: Request, path: [Report], asked_at: T
 }
 
 // Records a refusal that was decided without a path.
-internal fn State.refuse(edit self, take refusal: Refusal) { @refusals.push(refusal) }
+internal fn State.refuse(edit self, take refusal: Refusal) {
+  claim identical(self, State { ..old self, refusals: @refusals })
+  claim @refusals == old @refusals + [old refusal]
+
+  @refusals.push(refusal)
+}
 
 // Gives back what the call reserved. Returns false, and changes nothing, if it's already gone.
 internal fn State.release(edit self, id: CallId) -> Bool {
@@ -158,11 +177,15 @@ internal fn State.usage(self) -> List<LinkUse> {
 
 internal fn State.refusals(self) -> List<Refusal> { @refusals }
 
-internal fn State.take_refusals(edit self) -> List<Refusal> { replace(edit @refusals, []) }
+internal fn State.take_refusals(edit self) -> List<Refusal> {
+  claim result == old @refusals and identical(self, State { ..old self, refusals: [] })
+
+  replace(edit @refusals, [])
+}
 
 // Returns the calls that have been dropped since this was last called.
 internal fn State.take_drops(edit self) -> List<Drop> {
-  claim result == old @drops and @drops.is_empty()
+  claim result == old @drops and identical(self, State { ..old self, drops: [] })
 
   replace(edit @drops, [])
 }
@@ -195,12 +218,18 @@ fn drop_calls(
   edit drops: List<Drop>,
   cause_of: pure fn(CallId, Call) -> Cause?,
 ) {
+  proved require every drop in drops { not ledger.calls.has(drop.id) }
+  proved require drops.all_distinct(drop => drop.id)
+  claim drops.all_distinct(drop => drop.id)
+
   dropped = ledger.calls.filter_map((id, call) => Drop {
     id,
     request: call.request,
     cause: try cause_of(id, call),
   })
 
+  prove dropped.all_distinct(drop => drop.id)
+  prove every drop in dropped { ledger.calls.has(drop.id) }
   ledger.remove_all(dropped.map(drop => drop.id))
   drops.append(dropped)
 }
@@ -259,4 +288,8 @@ spec fn State.is_first_obstacle(self, reason: Reason, path: [Text], kbps: Int) -
           == @links.capacity(link) - @ledger.reserved(link) - load(path[..at], kbps, link)
     }
   }
+}
+
+spec fn begins_with<T: Exact>(items: [T], start: [T]) -> Bool {
+  start.size <= items.size and identical(items[..start.size], start)
 }
