@@ -50,6 +50,13 @@ pub port type State {
     }
   }
 
+  // A drop names the first link of the call's path that's down.
+  claim every method except [take_drops, lose_service] {
+    every drop in @drops[(old @drops).size..] {
+      (old @ledger).calls.get(drop.id) is some(call) and @is_first_down(drop.cause, call.path)
+    }
+  }
+
   // No step takes a link past its capacity, or adds to one that's already past it.
   claim every method {
     every link: Text {
@@ -156,6 +163,9 @@ internal fn State.lose_service(edit self, trouble: Trouble, asked_at: Tick) {
     @ledger.calls.get(id) == if Int(id) <= asked_at { none } else { (old @ledger).calls.get(id) }
   }
 
+  claim every drop in @drops[(old @drops).size..] { drop.cause == :service_failed(trouble) }
+  claim identical(@links, old @links)
+
   drop_calls(edit @ledger, edit @drops, (id, _) => if Int(id) <= asked_at {
     :service_failed(trouble)
   } else {
@@ -201,6 +211,12 @@ fn State.hear(edit self, reports: [Report], asked_at: Tick) {
   has_link_failed = reports.any(report => not report.is_up and @links.is_up(report.name))
   @now += 1
   @links.hear_all(reports, asked_at, @now)
+  prove every _, call in @ledger.calls {
+    every link in call.path {
+      @links.is_up(link) or any report in reports { not report.is_up and report.name == link }
+    }
+  }
+
   if has_link_failed {
     drop_calls(
       edit @ledger,
@@ -221,6 +237,9 @@ fn drop_calls(
   proved require every drop in drops { not ledger.calls.has(drop.id) }
   proved require drops.all_distinct(drop => drop.id)
   claim drops.all_distinct(drop => drop.id)
+  claim every id, call in (old ledger).calls {
+    ledger.calls.has(id) == (cause_of(id, call) is none)
+  }
 
   dropped = ledger.calls.filter_map((id, call) => Drop {
     id,
@@ -265,6 +284,13 @@ spec fn State.drops_only_for(self, reports: [Report], before: Ledger) -> Bool {
   every id, call in before.calls {
     @ledger.calls.has(id)
       or any report in reports { not report.is_up and call.path.has(report.name) }
+  }
+}
+
+// Whether `cause` names a link of the path that's down, with none before it that is.
+spec fn State.is_first_down(self, cause: Cause, path: [Text]) -> Bool {
+  cause is :link_down(link) and not @links.is_up(link) and any at in 0..path.size {
+    path[at] == link and every earlier in path[..at] { @links.is_up(earlier) }
   }
 }
 

@@ -92,6 +92,16 @@ test "news of a link that's down drops the calls that cross it, on all of their 
   expect state.take_drops().is_empty()
 }
 
+test "a drop names the first link that's down on the call's own path" {
+  var state = State.new()
+  eastward = state.try_call(1, [up("a", 10), up("b", 10), up("c", 10), up("d", 10)])
+  westward = state.try_call(1, [up("d", 10), up("c", 10), up("b", 10), up("a", 10)])
+
+  state.review([up("a", 10), down("c"), down("b"), up("d", 10)], state.now())
+  expect Map.of(state.take_drops(), drop => (drop.id, drop.cause))
+    == Map.of_pairs([(eastward, Cause.link_down("b")), (westward, :link_down("c"))])
+}
+
 test "releasing a dropped call changes nothing, even after its link is back and full" {
   var state = State.new()
   dropped = state.try_call(100, [up("a", 100)])
