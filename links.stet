@@ -67,7 +67,9 @@ pub fn Links.hear(edit self, report: Report, asked_at: Tick, now: Tick) {
 // Takes in the reports of one answer. If it lists a link twice, the worse report counts.
 pub fn Links.hear_all(edit self, reports: [Report], asked_at: Tick, now: Tick) {
   proved require asked_at < now
-  claim every report in reports { @is_no_better_than(report) }
+  proved require every link: Text { @is_quiet_since(link, now) }
+  claim every link: Text { @is_quiet_since(link, now) }
+  claim every report in reports { @is_no_better_than(report) and @has_fresh(report, now - 1) }
 
   // A link only goes down if the service says so.
   claim every link: Text {
@@ -76,8 +78,33 @@ pub fn Links.hear_all(edit self, reports: [Report], asked_at: Tick, now: Tick) {
     }
   }
 
+  // Bad news that arrived while the question waited isn't undone.
+  claim @keeps_news(old self, asked_at)
+
+  // If there was no such news of a link, its status is just what this answer says.
+  claim every report in reports {
+    if (old self).is_quiet_since(report.name, asked_at) { @is_as_in(reports, report.name) }
+  }
+
+  claim @differs_only_on(old self, reports)
+
   for at, report in reports {
-    invariant every earlier in reports[..at] { @has_fresh(earlier, asked_at) }
+    invariant every earlier in reports[..at] { @has_fresh(earlier, now - 1) }
+    invariant every link: Text { @is_quiet_since(link, now) }
+    invariant @keeps_news(old self, asked_at)
+
+    invariant every link: Text {
+      if (old self).is_quiet_since(link, asked_at) and @heard.get(link) is some(kept) {
+        every each in kept {
+          each.at <= asked_at
+            or reports[..at].has(Report { name: link, capacity: each.capacity, is_up: each.is_up })
+        }
+      }
+    }
+
+    invariant every earlier in reports[..at] {
+      @heard.get(earlier.name) is some(kept) and every each in kept { each.at > asked_at }
+    }
 
     @hear(report, asked_at, now)
   }
@@ -87,8 +114,33 @@ pub spec fn Links.is_no_better_than(self, report: Report) -> Bool {
   @capacity(report.name) <= report.capacity and (report.is_up or not @is_up(report.name))
 }
 
+// Whether all the bad news that `before` has had since `asked_at` still counts, and keeps its date.
+pub spec fn Links.keeps_news(self, before: Links, asked_at: Tick) -> Bool {
+  every news: Report {
+    every time: Tick {
+      if time >= asked_at and before.has_fresh(news, time) {
+        @has_fresh(news, time) and @is_no_better_than(news)
+      }
+    }
+  }
+}
+
+// Whether each link that these reports don't mention is as it was `before`.
+pub spec fn Links.differs_only_on(self, before: Links, reports: [Report]) -> Bool {
+  every link: Text {
+    (@capacity(link) == before.capacity(link) and @is_up(link) == before.is_up(link))
+      or any report in reports { report.name == link }
+  }
+}
+
+// Whether the link is only down if one of these reports says so, and has a capacity that one gives.
+pub spec fn Links.is_as_in(self, reports: [Report], link: Text) -> Bool {
+  (@is_up(link) or any report in reports { report.name == link and not report.is_up })
+    and any report in reports { report.name == link and report.capacity == @capacity(link) }
+}
+
 // Whether news that's at least as bad as this report has arrived since `time`.
-spec fn Links.has_fresh(self, report: Report, time: Tick) -> Bool {
+pub spec fn Links.has_fresh(self, report: Report, time: Tick) -> Bool {
   @heard.get(report.name) is some(reports) and any each in reports {
     each.at > time and each.capacity <= report.capacity and (report.is_up or not each.is_up)
   }

@@ -24,6 +24,10 @@ pub port type State {
   claim every id, _ in @ledger.calls { Int(id) <= @now }
   claim every method { @now >= old @now }
 
+  // No report is dated in the future, and only an answer changes what's known of the links.
+  claim every link: Text { @links.is_quiet_since(link, @now) }
+  claim every method except [admit, review, hear] { identical(@links, old @links) }
+
   // No call holds a link that's down.
   claim every _, call in @ledger.calls {
     every link in call.path { @links.is_up(link) }
@@ -90,6 +94,17 @@ internal fn State.admit(edit self, request: Request, path: [Report], asked_at: T
     }
   }
 
+  // Nor is one turned away that fits by those words, unless other news of its links overlapped
+  // them.
+  claim succeeds or any report in path {
+    not report.is_up
+      or (old @ledger).reserved(report.name) + load(names, request.kbps, report.name)
+        > report.capacity
+      or not (old @links).is_quiet_since(report.name, asked_at)
+  }
+
+  claim @has_heard(path, asked_at, old self) and @links.differs_only_on(old @links, path)
+
   // A call is only refused for a real obstacle, and then it holds nothing.
   claim if fails Refusal(refusal) {
     refusal.request == request
@@ -145,7 +160,7 @@ internal fn State.release(edit self, id: CallId) -> Bool {
 // Takes in the service's list of all links. A link that it no longer lists counts as down.
 internal fn State.review(edit self, listed: [Report], asked_at: Tick) {
   require asked_at <= @now
-  claim every report in listed { @links.is_no_better_than(report) }
+  claim @has_heard(listed, asked_at, old self)
 
   names = Set.of(listed.map(report => report.name))
 
@@ -164,7 +179,6 @@ internal fn State.lose_service(edit self, trouble: Trouble, asked_at: Tick) {
   }
 
   claim every drop in @drops[(old @drops).size..] { drop.cause == :service_failed(trouble) }
-  claim identical(@links, old @links)
 
   drop_calls(edit @ledger, edit @drops, (id, _) => if Int(id) <= asked_at {
     :service_failed(trouble)
@@ -206,7 +220,7 @@ fn State.hear(edit self, reports: [Report], asked_at: Tick) {
   claim @now == old @now + 1 and @refusals == old @refusals
   claim every id, call in @ledger.calls { (old @ledger).calls.get(id) == call }
   claim @drops_only_for(reports, old @ledger)
-  claim every report in reports { @links.is_no_better_than(report) }
+  claim @has_heard(reports, asked_at, old self) and @links.differs_only_on(old @links, reports)
 
   has_link_failed = reports.any(report => not report.is_up and @links.is_up(report.name))
   @now += 1
@@ -284,6 +298,18 @@ spec fn State.drops_only_for(self, reports: [Report], before: Ledger) -> Bool {
   every id, call in before.calls {
     @ledger.calls.has(id)
       or any report in reports { not report.is_up and call.path.has(report.name) }
+  }
+}
+
+// Whether the links' statuses are what they should be, after an answer with these reports. Its bad
+// news is always believed, and so is the rest unless other news arrived while it was awaited.
+spec fn State.has_heard(self, reports: [Report], asked_at: Tick, before: State) -> Bool {
+  @links.keeps_news(before.links, asked_at) and every report in reports {
+    @links.is_no_better_than(report)
+      and @links.has_fresh(report, before.now)
+      and if before.links.is_quiet_since(report.name, asked_at) {
+        @links.is_as_in(reports, report.name)
+      }
   }
 }
 
