@@ -162,6 +162,16 @@ internal fn State.review(edit self, listed: [Report], asked_at: Tick) {
   require asked_at <= @now
   claim @has_heard(listed, asked_at, old self)
 
+  // The links that it rules out are down, and it drops the calls on those and no others.
+  claim every link: Text {
+    if (old self).is_ruled_out(link, listed, asked_at) { not @links.is_up(link) }
+  }
+
+  claim every id, call in old @ledger.calls {
+    @ledger.calls.has(id)
+      == every link in call.path { not (old self).is_ruled_out(link, listed, asked_at) }
+  }
+
   names = Set.of(listed.map(report => report.name))
 
   // A link that has been reported since the question was asked may be newer than the list.
@@ -190,6 +200,20 @@ internal fn State.lose_service(edit self, trouble: Trouble, asked_at: Tick) {
 internal fn State.holds(self, id: CallId) -> Bool { @ledger.calls.has(id) }
 
 internal fn State.usage(self) -> List<LinkUse> {
+  claim every row in result {
+    row.is_up == @links.is_up(row.name)
+      and row.capacity == @links.capacity(row.name)
+      and row.reserved == @ledger.calls.values().sum(call => call.share(row.name))
+      and row.headroom == if row.is_up { row.capacity - row.reserved } else { 0 }
+  }
+
+  claim result.all_distinct(row => row.name)
+  claim every link: Text {
+    if @links.is_up(link) {
+      any row in result { row.name == link }
+    }
+  }
+
   @links.names().map(name => LinkUse {
     name,
     is_up: @links.is_up(name),
@@ -310,6 +334,16 @@ spec fn State.has_heard(self, reports: [Report], asked_at: Tick, before: State) 
       and if before.links.is_quiet_since(report.name, asked_at) {
         @links.is_as_in(reports, report.name)
       }
+  }
+}
+
+// Whether the list says that the link is down, or leaves it out although it's no newer than the
+// list.
+spec fn State.is_ruled_out(self, link: Text, listed: [Report], asked_at: Tick) -> Bool {
+  if any report in listed { report.name == link } {
+    any report in listed { report.name == link and not report.is_up }
+  } else {
+    @links.is_quiet_since(link, asked_at)
   }
 }
 
