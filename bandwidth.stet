@@ -48,6 +48,25 @@ pub fn admit(request: Request, link_status: Service = Service {}) -> CallId fail
   claim before Network.now() { grants.Site.send never called }
   claim before Network.admit(_, _, time) { last Network.now returned now and time == now }
 
+  // The path that's reserved is the service's, and it's reserved once.
+  claim before Network.admit(wanted, links, _) {
+    wanted == request and Network.admit never called and Service.path returned some(links)
+  }
+
+  // The caller gets the id or the refusal that the network has.
+  claim if succeeds { Network.admit returned result }
+  claim if fails Refusal(refusal) {
+    Network.admit failed refusal
+      or (Network.admit never called
+        and Network.refuse(refusal) called
+        and refusal.request == request
+        and match refusal.reason {
+          :no_path => Service.path returned none
+          :service_failed(trouble) => Service.path failed trouble
+          :no_room(_) | :link_down(_) => false
+        })
+  }
+
   asked_at = Network.now()
   answer = link_status.path(request.from, request.to) catch trouble {
     fail refuse(request, :service_failed(trouble))
@@ -75,6 +94,7 @@ unique type Backstop { id: CallId } cleanup Network.release(id)
 pub fn reserve(request: Request, link_status: Service = Service {}) -> Pending fails Refusal
     uses Network, grants.Site, Clock, tasks {
   claim before admit(wanted, asked) { wanted == request and asked == link_status }
+  claim if succeeds { admit returned result.id and result.backstop.id == result.id }
 
   id = admit(request, link_status)
   Pending { id, backstop: Backstop { id } }
@@ -82,6 +102,12 @@ pub fn reserve(request: Request, link_status: Service = Service {}) -> Pending f
 
 // Keeps the bandwidth until the call is released or dropped. Fails if that has already happened.
 pub fn Pending.confirm(take self) -> CallId fails Gone uses Network {
+  claim if succeeds {
+    result == @id and Network.holds(@id) returned true and Network.release never called
+  } else {
+    Network.holds(@id) returned false
+  }
+
   Pending { id, backstop } = take self
   backstop.cancel_cleanup()
   if not holds(id) { fail Gone { id } }
@@ -90,6 +116,8 @@ pub fn Pending.confirm(take self) -> CallId fails Gone uses Network {
 
 // Gives the bandwidth back.
 pub fn Pending.release(take self) uses Network {
+  claim Network.release(@id) called
+
   Pending { id, backstop } = take self
   release(id)
   backstop.cancel_cleanup()
@@ -116,6 +144,10 @@ pub fn refresh(link_status: Service = Service {}) -> List<Drop> fails Trouble
   claim before Network.now() { grants.Site.send never called }
   claim before Network.review(_, time) { last Network.now returned now and time == now }
   claim before Network.lose_service(_, time) { last Network.now returned now and time == now }
+
+  // Each list of links is taken in as it is.
+  claim before Network.review(listed, _) { Service.all_links returned listed }
+  claim after Service.all_links(_) returned _ { Network.review called }
 
   // The service is only given up on after every attempt that could be made, none of them canceled.
   claim before Network.lose_service(_, _) {

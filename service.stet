@@ -72,6 +72,13 @@ fn Service.get(self, path: Href) -> web.Response fails Trouble {
 }
 
 fn reports_in(response: web.Response) -> List<Report> fails Trouble {
+  claim succeeds == (response.status == 200 and json.decode<Answer> returned _)
+  claim if succeeds {
+    last json.decode<Answer>(response.body) returned answer
+      and result.map(report => (report.name, report.capacity, report.is_up))
+        == answer.links.map(link => (link.name, link.capacity_kbps, link.up))
+  }
+
   if response.status != 200 { fail :bad_answer("status {response.status}") }
   answer = json.decode<Answer>(response.body) catch e { fail :bad_answer("{e}") }
   answer.links.map(link => Report { name: link.name, capacity: link.capacity_kbps, is_up: link.up })
