@@ -23,6 +23,15 @@ data LinkJson is Json { name: Text, capacity_kbps: Amount, up: Bool }
 
 // Returns the links between two endpoints in order, or none if there's no path.
 internal fn Service.path(self, from: Str, to: Str) -> List<Report>? fails Trouble {
+  claim if succeeds {
+    last Service.get returned response
+      and if result is some(reports) {
+        reports_in(response) returned reports
+      } else {
+        response.status == 404
+      }
+  }
+
   @with_retries(() => {
     response = @get("/path?from={from}&to={to}")
     if response.status == 404 { none } else { some(reports_in(response)) }
@@ -30,6 +39,10 @@ internal fn Service.path(self, from: Str, to: Str) -> List<Report>? fails Troubl
 }
 
 internal fn Service.all_links(self) -> List<Report> fails Trouble {
+  claim if succeeds {
+    last Service.get returned response and reports_in(response) returned result
+  }
+
   @with_retries(() => reports_in(@get("/links")))
 }
 

@@ -20,6 +20,17 @@ test "a 404 means that there's no path, but is no answer about the links" {
   expect Service {}.all_links() fails :bad_answer("status 404")
 }
 
+test "no other status means that there's no path, or is read as one" {
+  status: u16 = each(201, 302, 400, 401, 403, 410, 429, 500, 503)
+  grants.Site.replies = List.filled(3, web.reply(status, two_links))
+  expect Service {}.path("ann", "bo") fails :bad_answer("status {status}")
+}
+
+test "a path with no links is a path" {
+  grants.Site.replies = [web.reply(200, `{"links":[]}`)]
+  expect Service {}.path("ann", "ann") is some([])
+}
+
 test "an answer that leaves anything to guess is rejected whole" {
   body = each(
     "",
@@ -64,6 +75,13 @@ test "the service is given up on after the last attempt" {
   expect Service { attempts: 2 }.all_links() fails :no_answer(_)
   expect grants.Site.sent.size == 2
 }
+
+test "the last attempt's trouble is the one that's reported" {
+  grants.Site.replies = [:lost(:no_response), web.reply(500), web.reply(503)]
+  expect Service {}.all_links() fails :bad_answer("status 503")
+}
+
+test "there's always at least one attempt" { expect Attempts.of(0) is none }
 
 test "a request that the host doesn't allow isn't the service's fault" {
   grants.Site.rules = []
