@@ -54,6 +54,16 @@ test "operators see why each call was refused" {
   expect refusals().is_empty()
 }
 
+test "a refusal tells an operator whether the fault was the service's" {
+  request = call("ann", "bo", 1)
+  troubles: List<Trouble> = [:no_answer("why"), :not_asked("why"), :canceled]
+  expect troubles.map(trouble => "{Refusal { request, reason: :service_failed(trouble) }}") == [
+    "refused call (ann to bo, 1 kbps): the link-status service didn't answer: why",
+    "refused call (ann to bo, 1 kbps): the link-status service couldn't be asked: why",
+    "refused call (ann to bo, 1 kbps): the wait for the link-status service was canceled",
+  ]
+}
+
 test "a service that fails during an admission leaves that call nothing, and the others theirs" {
   set_up_campus()
   grants.Site.fail_after(1, each(Fault.all))
@@ -245,7 +255,7 @@ test "a call that's dropped while it rings can't be confirmed" {
   if each(true, false) { grants.Site.take_down("north") } else { grants.Site.fail_after(0) }
   drops = refresh() catch _ { [] }
 
-  expect pending.confirm() fails Gone { .. }
+  expect pending.confirm() fails Gone { id }
   expect drops.map(drop => drop.id) == [id] and total_reserved() == 0
 }
 

@@ -120,7 +120,7 @@ test "a link that's no longer listed is down, unless it may be newer than the li
 
   state.review([], asked_at)
   expect not state.holds(stale) and state.holds(fresh)
-  expect state.usage().map(link => link.is_up) == [false, true]
+  expect state.usage().map(link => (link.is_up, link.capacity)) == [(false, 100), (true, 100)]
 }
 
 test "an unanswered question doesn't drop a call that was admitted in the meantime" {

@@ -1,6 +1,6 @@
 // Compares the package with a plain model that's written from the spec, through what a user sees.
 
-import bandwidth { CallId, Request }
+import bandwidth { CallId, Drop, Request }
 import grants
 
 with bandwidth
@@ -17,6 +17,10 @@ type Step =
   | set_up(Link, Bool)
   | set_answering(Bool)
   | refresh
+  | take_drops
+  | take_refusals
+
+const outage = "the link-status service gave a bad answer: status 503"
 
 data ModelCall { id: CallId, route: List<Link>, kbps: Int }
 
@@ -26,7 +30,7 @@ type Model {
   is_answering: Bool = true,
   calls: List<ModelCall> = [],
   every_id: List<CallId> = [],
-  untold: List<CallId> = [],
+  untold: Map<CallId, Text> = Map(),
   refusals: List<Text> = [],
 }
 
@@ -34,21 +38,31 @@ fn Model.reserved(self, link: Link) -> Int {
   @calls.sum(call => call.kbps * call.route.count(hop => hop == link))
 }
 
-fn Model.drop_where(edit self, is_lost: fn(ModelCall) -> Bool) {
-  @untold.append(@calls.filter(is_lost).map(call => call.id))
-  @calls.retain(call => not is_lost(call))
+fn Model.drop_where(edit self, cause_of: fn(ModelCall) -> Text?) {
+  for call in @calls {
+    if cause_of(call) is some(cause) {
+      @untold[call.id] = "dropped call (x to y, {call.kbps} kbps): {cause}"
+    }
+  }
+
+  @calls.retain(call => cause_of(call) is none)
 }
 
 fn Model.learn_of(edit self, links: [Link]) {
   down = links.filter(link => not @are_up[Int(link)])
-  @drop_where(call => call.route.any(hop => down.has(hop)))
+  @drop_where(
+    call => call.route.first_where(hop => down.has(hop)).map(hop => "link {hop.name} is down")
+  )
+}
+
+fn Model.expect_told(edit self, drops: [Drop]) {
+  expect drops.size == @untold.size and Map.of(drops, drop => (drop.id, "{drop}")) == @untold
+  @untold.clear()
 }
 
 // Asks about a call, and returns why it has to be refused.
 fn Model.ask(edit self, route: [Link], kbps: Int) -> Text? {
-  if not @is_answering {
-    return "the link-status service gave a bad answer: status 503"
-  }
+  if not @is_answering { return outage }
 
   @learn_of(route)
   for at, link in route {
@@ -101,14 +115,17 @@ fn take_step(edit model: Model, step: Step) {
       if is_answering { grants.Site.recover() } else { grants.Site.fail_after(0, :server_error) }
     }
     :refresh => refresh(edit model)
+    :take_drops => model.expect_told(bandwidth.take_drops())
+    :take_refusals => {
+      expect bandwidth.take_refusals().map(refusal => "{refusal.reason}") == model.refusals
+      model.refusals.clear()
+    }
   }
 }
 
 fn refresh(edit model: Model) {
-  if model.is_answering { model.learn_of(Link.all) } else { model.drop_where(_ => true) }
-  told = bandwidth.refresh().map(drop => drop.id)
-  expect told.size == model.untold.size and Set.of(told) == Set.of(model.untold)
-  model.untold.clear()
+  if model.is_answering { model.learn_of(Link.all) } else { model.drop_where(_ => outage) }
+  model.expect_told(bandwidth.refresh())
 
   if not model.is_answering { return }
   for link in Link.all {

@@ -45,6 +45,20 @@ test "of the cores that release one call at once, only one frees it" {
   expect freed.count(is_freed => is_freed) == 1 and has_exactly(1)
 }
 
+test "of the tasks that ask for drops at once, just one is told of each" {
+  set_up_campus()
+  ids = [bandwidth.admit(request(0)), bandwidth.admit(request(1))]
+  if each(true, false) { grants.Site.take_down("narrow") } else { grants.Site.fail_after(0) }
+  drops = simulate(only: [], () => tasks.map_index(3, task => if task == 0 {
+    bandwidth.take_drops()
+  } else {
+    bandwidth.refresh()
+  }))
+
+  told = drops.flat_map(list => list.map(drop => drop.id))
+  expect told.size == 2 and Set.of(told) == Set.of(ids) and has_exactly(0)
+}
+
 test "whatever fails, each call is either held in full or reported as dropped" {
   set_up_campus()
   first = bandwidth.admit(request(0))
