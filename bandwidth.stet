@@ -10,6 +10,9 @@ import ./outcomes
 import ./service
 import ./state { State }
 
+// Every request goes through the one function whose claims say where it's sent.
+claim never uses grants.Site except [Service.get]
+
 pub type Kbps = ledger.Kbps
 pub type CallId = ledger.CallId
 pub type Request = ledger.Request

@@ -128,7 +128,7 @@ pub spec fn Links.keeps_news(self, before: Links, asked_at: Tick) -> Bool {
 // Whether each link that these reports don't mention is as it was `before`.
 pub spec fn Links.differs_only_on(self, before: Links, reports: [Report]) -> Bool {
   every link: Text {
-    (@capacity(link) == before.capacity(link) and @is_up(link) == before.is_up(link))
+    identical(@heard.get(link), before.heard.get(link))
       or any report in reports { report.name == link }
   }
 }
