@@ -21,7 +21,7 @@
 - A call needs at least 1 kbps. Its name is only a label, so admitting the same request twice reserves twice.
 - A pending call counts as any other: it keeps its bandwidth when a capacity is lowered, it can be dropped, and it has no time limit. A panic in the code that holds it releases it.
 - A failure of the service during an admission refuses that call, and drops no other.
-- A link that `/links` no longer lists counts as down. A link that's down shows a headroom of 0.
+- A link that `/links` no longer lists counts as down, and keeps its last capacity, unless it was reported while that list was awaited. A link that's down shows a headroom of 0.
 - If answers overlap in time, or one lists a link twice, the lower capacity counts and "down" beats "up", until a later request says otherwise.
 - An answer is unusable if its status is unexpected, a field is missing, a capacity is negative, or it's over the HTTP client's 16 MiB. It's asked for again as a lost one is, after 100 ms, whatever its Retry-After says.
 - A `refresh` that's canceled, or whose first request can't leave the program (as when the grant doesn't allow it), fails and drops nothing. It counts as canceled if its deadline comes before its turn under the host's rate limit. If only a retry can't leave the program, the requests before it decide.
