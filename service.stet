@@ -43,6 +43,11 @@ internal fn Service.all_links(self) -> List<Report> fails Trouble {
     last Service.get returned response and reports_in(response) returned result
   }
 
+  // It only counts as not asked if its first request couldn't leave the program.
+  claim if fails :not_asked(_) {
+    Service.get.calls.size == 1 and Service.get failed :not_asked(_)
+  }
+
   @with_retries(() => reports_in(@get("/links")))
 }
 

@@ -71,7 +71,11 @@ pub port type State {
 pub fn State.new() -> State { State {} }
 
 // Returns the time. Read it just before asking the service, and pass it in with the answer.
-internal fn State.now(self) -> Tick { @now }
+internal fn State.now(self) -> Tick {
+  claim result == @now
+
+  @now
+}
 
 // Reserves the call's bandwidth on every link of `path`, which is the service's answer to a
 // question that was asked at `asked_at`. If it can't, it reserves nothing and records why.
@@ -197,7 +201,11 @@ internal fn State.lose_service(edit self, trouble: Trouble, asked_at: Tick) {
   })
 }
 
-internal fn State.holds(self, id: CallId) -> Bool { @ledger.calls.has(id) }
+internal fn State.holds(self, id: CallId) -> Bool {
+  claim result == @ledger.calls.has(id)
+
+  @ledger.calls.has(id)
+}
 
 internal fn State.usage(self) -> List<LinkUse> {
   claim every row in result {
