@@ -204,11 +204,21 @@ test "a request that can't leave the program isn't tried again, and drops nothin
     :not_sent(:denied),
     :not_sent(:too_many),
     :not_sent(:no_credential),
+    :not_sent(:tls_unavailable),
   )
 
   grants.Site.send.answer_next(:ok(outcome))
   expect refresh() fails :not_asked(_)
   expect holds(id)
+}
+
+test "one lost request drops nothing, if the program then lacks the means to ask again" {
+  set_up_campus()
+  id = admit(call("ann", "bo", 100))
+  grants.Site.send.answer_next(:ok(:lost(:no_response)))
+  grants.Site.send.answer_next(:ok(:not_sent(each(:too_many, :no_credential, :denied))))
+  expect refresh() fails :not_asked(_)
+  expect holds(id) and take_drops().is_empty()
 }
 
 test "a refresh that's cut short or isn't allowed drops nothing" {
