@@ -152,10 +152,19 @@ pub fn refresh(link_status: Service = Service {}) -> List<Drop> fails Trouble
   claim before Network.review(listed, _) { Service.all_links returned listed }
   claim after Service.all_links(_) returned _ { Network.review called }
 
-  // The service is only given up on after every attempt that could be made, none of them canceled.
+  // The service is only given up on after every attempt that the grant allows, none of them
+  // canceled.
   claim before Network.lose_service(_, _) {
     Service.get never failed :canceled
-      and (Service.get.calls.size == link_status.attempts or Service.get failed :not_asked(_))
+      and (Service.get.calls.size == link_status.attempts
+        or grants.Site.send returned :ok(:not_sent(:not_granted)))
+  }
+
+  // No call is hung up over something that went wrong in this program.
+  claim before Network.lose_service(_, _) {
+    grants.Site.send never returned :ok(:invalid(_) | :canceled(_))
+      and grants.Site.send never returned :ok(:not_sent(:denied | :too_many | :no_credential))
+      and grants.Site.send never returned :ok(:not_sent(:tls_unavailable | :no_turn(_)))
   }
 
   // If the fault is the service's, it's given up on. If not, nothing changes.
