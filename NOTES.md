@@ -24,7 +24,8 @@
 - A link that `/links` no longer lists counts as down, and keeps its last capacity, unless it was reported while that list was awaited. A link that's down shows a headroom of 0.
 - If answers overlap in time, or one lists a link twice, the lower capacity counts and "down" beats "up", until a later request says otherwise.
 - An answer is unusable if its status is unexpected, a field is missing, a capacity is negative, or it's over the HTTP client's 16 MiB. It's asked for again as a lost one is, after 100 ms, whatever its Retry-After says.
-- A `refresh` that's canceled, or whose first request can't leave the program (as when the grant doesn't allow it), fails and drops nothing. It counts as canceled if its deadline comes before its turn under the host's rate limit. If only a retry can't leave the program, the requests before it decide.
+- A `refresh` fails and drops nothing if it's canceled, or if one of its requests can't leave the program, as for want of a socket, a token or TLS. It counts as canceled if its deadline comes before its turn under the host's rate limit.
+- A grant that allows fewer requests than there are attempts lowers the number of attempts. So under one without `max_calls`, a single lost request ends every call. If it allows none, nothing is dropped.
 - An unanswered `refresh` spares the calls that were admitted while it waited.
 - Calls that are dropped together are returned in no particular order.
 - Reservations are only kept in memory, so a restarted controller starts with none, and two processes don't share them.

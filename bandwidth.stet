@@ -162,9 +162,8 @@ pub fn refresh(link_status: Service = Service {}) -> List<Drop> fails Trouble
 
   // No call is hung up over something that went wrong in this program.
   claim before Network.lose_service(_, _) {
-    grants.Site.send never returned :ok(:invalid(_) | :canceled(_))
-      and grants.Site.send never returned :ok(:not_sent(:denied | :too_many | :no_credential))
-      and grants.Site.send never returned :ok(:not_sent(:tls_unavailable | :no_turn(_)))
+    not service.has_own_fault()
+      and grants.Site.send never returned :ok(:canceled(_) | :not_sent(:no_turn(_)))
   }
 
   // If the fault is the service's, it's given up on. If not, nothing changes.

@@ -21,6 +21,9 @@ pub data Service { name: Text = "link-status", timeout: Duration = 2s, attempts:
 data Answer is Json { links: List<LinkJson> }
 data LinkJson is Json { name: Text, capacity_kbps: Amount, up: Bool }
 
+// The host's grant doesn't allow the request, or doesn't allow it again.
+data NotGranted { detail: Text }
+
 // Returns the links between two endpoints in order, or none if there's no path.
 internal fn Service.path(self, from: Str, to: Str) -> List<Report>? fails Trouble {
   claim if succeeds {
@@ -43,9 +46,11 @@ internal fn Service.all_links(self) -> List<Report> fails Trouble {
     last Service.get returned response and reports_in(response) returned result
   }
 
-  // It only counts as not asked if its first request couldn't leave the program.
+  // A service that's out of reach never passes for one that wasn't asked. Nor does one that failed
+  // all the requests that the grant allows.
   claim if fails :not_asked(_) {
-    Service.get.calls.size == 1 and Service.get failed :not_asked(_)
+    has_own_fault()
+      or (Service.get.calls.size == 1 and grants.Site.send returned :ok(:not_sent(:not_granted)))
   }
 
   @with_retries(() => reports_in(@get("/links")))
@@ -53,16 +58,21 @@ internal fn Service.all_links(self) -> List<Report> fails Trouble {
 
 // `web.Retry` wouldn't ask again after a garbled answer, and it silently stops early when the
 // caller's deadline is near. Either would have calls dropped for a single fault.
-fn Service.with_retries<T: Owned>(self, ask: fn() -> T fails Trouble) -> T fails Trouble {
+fn Service.with_retries<T: Owned>(self, ask: fn() -> T fails Trouble | NotGranted) -> T
+    fails Trouble {
   var trouble = Trouble.canceled
   for attempt in 0..@attempts {
     if attempt > 0 and tasks.sleep(pause) is not :woke { fail :canceled }
 
     return ask() catch e {
-      // If the host allows fewer requests than there are attempts, the last real one decides.
-      if e is :not_asked(_) and attempt > 0 { break }
-      if e is :not_asked(_) | :canceled { fail e }
-      trouble = e
+      match e {
+        // If the host allows fewer requests than there are attempts, the last real one decides.
+        NotGranted(_) if attempt > 0 => break
+        NotGranted(refused) => fail :not_asked(refused.detail)
+        Trouble(latest) => trouble = latest
+      }
+
+      if trouble is :not_asked(_) | :canceled { fail trouble }
       continue
     }
   }
@@ -71,17 +81,18 @@ fn Service.with_retries<T: Owned>(self, ask: fn() -> T fails Trouble) -> T fails
   fail if tasks.is_canceled() { :canceled } else { trouble }
 }
 
-fn Service.get(self, path: Href) -> web.Response fails Trouble {
+fn Service.get(self, path: Href) -> web.Response fails Trouble | NotGranted {
   claim before grants.Site.send(name, _, request) { name == @name and request.timeout == @timeout }
 
   // A request that may have reached the service never passes for one that wasn't made.
-  claim if fails :not_asked(_) { grants.Site.send returned :ok(:not_sent(_) | :invalid(_)) }
+  claim if fails Trouble(:not_asked(_)) { has_own_fault() }
 
   outcome = grants.SiteClient { service: @name, timeout: @timeout }.send(path, web.Request {})
   match outcome {
     :response(response) => response
     :too_large(_, _) => fail :bad_answer(outcome.describe())
-    :invalid(_) | :not_sent(:not_granted | :denied | :too_many | :no_credential) =>
+    :not_sent(:not_granted) => fail NotGranted { detail: outcome.describe() }
+    :invalid(_) | :not_sent(:denied | :too_many | :no_credential | :tls_unavailable) =>
       fail :not_asked(outcome.describe())
     // `no_turn` means that the caller can't wait for the host's rate limit.
     :canceled(_) | :not_sent(:no_turn(_)) => fail :canceled
@@ -100,4 +111,11 @@ fn reports_in(response: web.Response) -> List<Report> fails Trouble {
   if response.status != 200 { fail :bad_answer("status {response.status}") }
   answer = json.decode<Answer>(response.body) catch e { fail :bad_answer("{e}") }
   answer.links.map(link => Report { name: link.name, capacity: link.capacity_kbps, is_up: link.up })
+}
+
+// Whether a request couldn't be sent for want of something in this program.
+internal spec fn has_own_fault() -> Bool {
+  grants.Site.send returned :ok(
+    :invalid(_) | :not_sent(:denied | :too_many | :no_credential | :tls_unavailable)
+  )
 }
