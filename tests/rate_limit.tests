@@ -1,0 +1,68 @@
+// A host whose client has a `max_rate`. This uses the real HTTP client on a simulated network,
+// since no fake makes a request wait for its turn.
+
+import bandwidth { Request }
+import client
+import fake_net
+import grants
+import rate_limit
+import test_peers { with_peers }
+import web
+
+with fake_net, Http = client.new_pool(quiet: true), bandwidth.Network = bandwidth.new_network()
+
+const core = `{"links":[{"name":"core","capacity_kbps":1000,"up":true}]}`
+const request = Request { name: "call", from: "ann", to: "bo", kbps: 1 }
+
+fn limited_to(per_second: Int) -> grants.SiteGrant {
+  api = web.Client {
+    site: web.site("http://link-status:80"),
+    max_rate: rate_limit.WindowLimit { n: per_second, per: 1s },
+  }
+
+  grants.allow(api, [
+    grants.get("/links").max_calls(1000),
+    grants.get("/path?from=ann&to=bo").max_calls(1000),
+  ])
+}
+
+// What the service does with one request. `pause` is a 503 that asks for a wait, in seconds.
+type Reply = links | pause(u16) | silence
+
+fn Reply.steps(self) -> List<test_peers.Step> {
+  match self {
+    :links => test_peers.response_steps(1, 200, core)
+    :pause(seconds) => [
+      test_peers.send(
+        1,
+        "HTTP/1.1 503 Busy\r\nretry-after: {seconds}\r\ncontent-length: 0\r\n\r\n",
+      ),
+    ]
+    :silence => []
+  }
+}
+
+// Runs `host` against a service that gives these replies in turn, and then works.
+fn with_service<T: Owned + Copy>(replies: [Reply], host: concurrent fn() -> T) -> T {
+  var requests = 0
+  outcome = with_peers(240h, [test_peers.Server { port: 80 }], [], (_, received) => {
+    if test_peers.read_http_message(edit received) is none { return [] }
+    requests += 1
+    (replies.get(requests - 1) else Reply.links).steps()
+  }, host)
+
+  outcome.result else panic("the host never finished")
+}
+
+// Returns how long a caller waits to be admitted or refused.
+fn time_admission() -> Duration {
+  start = Clock.monotonic()
+  _ = bandwidth.admit(request) catch _ {}
+  Clock.monotonic() - start
+}
+
+test "a service that asks for an hour's pause doesn't keep a caller waiting"
+    with grants.Site = limited_to(100) {
+  expect with_service([:pause(3600)], () => time_admission()) < 7s
+  expect bandwidth.refusals().size == 1
+}
