@@ -6,6 +6,7 @@ import client
 import fake_net
 import grants
 import rate_limit
+import tasks
 import test_peers { with_peers }
 import web
 
@@ -65,4 +66,19 @@ test "a service that asks for an hour's pause doesn't keep a caller waiting"
     with grants.Site = limited_to(100) {
   expect with_service([:pause(3600)], () => time_admission()) < 7s
   expect bandwidth.refusals().size == 1
+}
+
+// `delay` is in tenths of a second.
+data Caller { is_refresh: Bool, delay: u8 }
+type Replies = List<Reply> where it.size <= 8
+type Callers = List<Caller> where it.size <= 20
+
+test "no admission outlasts its attempts, whatever the service and the other callers do" (
+  replies: Replies,
+  callers: Callers,
+) with grants.Site = limited_to(1) {
+  with_service(replies, () => tasks.each_index(callers.size, at => {
+    _ = tasks.sleep(100ms * Int(callers[at].delay))
+    if callers[at].is_refresh { _ = bandwidth.refresh() } else { expect time_admission() < 7s }
+  }))
 }
