@@ -5,6 +5,7 @@
 2. **What does the link-status service speak?** SPEC.md gives no protocol, so this package defines two JSON requests, which README.md gives.
 3. **Does "partway through" mean the admission or the conversation?** Both are covered. A failed admission holds nothing, and a `refresh` that gets no usable answer frees the calls in progress. So an outage of the service that outlasts the attempts ends every call on the campus.
 4. **What if the service reroutes a call in progress?** SPEC.md doesn't say. A call keeps the path that it was admitted on, and its path is never asked for again.
+5. **Should a service that asks for a pause end the calls in progress?** If the host's client has `max_rate`, it obeys a Retry-After of up to a day. A `refresh` waits that out, so the calls keep their bandwidth unwatched, and are only dropped if every attempt fails. The alternative is to drop them at once, but then a single 429 would end every call.
 
 ## Rules that must always hold
 1. A call holds its bandwidth on every link of its path, or on none.
@@ -23,7 +24,7 @@
 - A failure of the service during an admission refuses that call, and drops no other.
 - A link that `/links` no longer lists counts as down, and keeps its last capacity, unless it was reported while that list was awaited. A link that's down shows a headroom of 0.
 - If answers overlap in time, or one lists a link twice, the lower capacity counts and "down" beats "up", until a later request says otherwise.
-- An answer is unusable if its status is unexpected, a field is missing, a capacity is negative, or it's over the HTTP client's 16 MiB. It's asked for again as a lost one is, after 100 ms, whatever its Retry-After says.
+- An answer is unusable if its status is unexpected, a field is missing, a capacity is negative, or it's over the HTTP client's 16 MiB. It's asked for again as a lost one is, after 100 ms. Its Retry-After is only obeyed if the host's client has `max_rate`.
 - A `refresh` fails and drops nothing if it's canceled, or if one of its requests can't leave the program, as for want of a socket, a token or TLS. It counts as canceled if its deadline comes before its turn under the host's rate limit.
 - A grant that allows fewer requests than there are attempts lowers the number of attempts. So under one without `max_calls`, a single lost request ends every call. If it allows none, nothing is dropped.
 - An unanswered `refresh` spares the calls that were admitted while it waited.

@@ -78,8 +78,26 @@ test "a service that fails during an admission leaves that call nothing, and the
 test "a silent service is waited for no longer than its attempts allow" {
   grants.Site.fail_after(0, :silence)
   start = Clock.monotonic()
-  expect admit(call("ann", "bo", 1)) fails Refusal { reason: :service_failed(:no_answer(_)), .. }
+  expect admit(call("ann", "bo", 1)) fails Refusal {
+    reason: :service_failed(:no_answer("no response in time")),
+    ..,
+  }
+
   expect 6s <= Clock.monotonic() - start < 7s
+}
+
+test "an admission that the caller's deadline cuts short isn't blamed on the service" {
+  grants.Site.fail_after(0, :silence)
+  expect tasks.limit_waits(
+    each(0s, 1s, 2050ms, 5s),
+    () => admit(call("ann", "bo", 1)),
+  ) fails Refusal { reason: :service_failed(:canceled), .. }
+}
+
+test "an admission can be given all the time and attempts there are" {
+  set_up_campus()
+  patient = Service { timeout: each(2s, forever), attempts: each(1, Int.max_value()) }
+  expect admit(call("ann", "bo", 1), patient) succeeds
 }
 
 test "the host's name, timeout and attempts are the ones that are used" {

@@ -35,10 +35,15 @@ internal fn Service.path(self, from: Str, to: Str) -> List<Report>? fails Troubl
       }
   }
 
-  @with_retries(() => {
+  // A request's timeout leaves out its wait for the host's rate limit, which the service can
+  // stretch to a day with a Retry-After. Someone is waiting for this call, so that counts too.
+  tasks.limit_waits((@timeout + pause) * @attempts, () => @with_retries(() => {
     response = @get("/path?from={from}&to={to}")
     if response.status == 404 { none } else { some(reports_in(response)) }
-  })
+  })) catch :canceled {
+    if tasks.is_canceled() { fail Trouble.canceled }
+    fail Trouble.no_answer("not in time, counting any wait for the rate limit or a Retry-After")
+  }
 }
 
 internal fn Service.all_links(self) -> List<Report> fails Trouble {

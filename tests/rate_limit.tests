@@ -65,7 +65,25 @@ fn time_admission() -> Duration {
 test "a service that asks for an hour's pause doesn't keep a caller waiting"
     with grants.Site = limited_to(100) {
   expect with_service([:pause(3600)], () => time_admission()) < 7s
-  expect bandwidth.refusals().size == 1
+  expect bandwidth.refusals().map(refusal => "{refusal.reason}") == [
+    "the link-status service didn't answer: not in time, counting any wait for the rate limit or a Retry-After",
+  ]
+}
+
+test "callers who can get their turns in time are all admitted" with grants.Site = limited_to(20) {
+  with_service([], () => tasks.each_index(120, _ => { _ = bandwidth.admit(request) }))
+  expect bandwidth.usage().map(link => link.reserved) == [120]
+}
+
+test "a refresh waits out each pause, and only drops calls if every attempt fails"
+    with grants.Site = limited_to(100) {
+  failures = each(1..=3)
+  drops = with_service([Reply.links].list() + List.filled(failures, Reply.pause(3600)), () => {
+    _ = bandwidth.admit(request)
+    bandwidth.refresh()
+  })
+
+  expect drops.size == if failures == 3 { 1 } else { 0 }
 }
 
 // `delay` is in tenths of a second.
