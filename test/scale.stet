@@ -6,6 +6,11 @@ import web
 
 const buildings = 5000
 const calls = 200_000
+const hops = 300_000  // Nearly all that an answer of 16 MiB can hold.
+
+fn reply_with(links: [Text]) -> web.SendResult {
+  :response(web.Response { status: 200, body: "\{\"links\":[{links.join(",")}]\}".into_bytes() })
+}
 
 // Each building has one link to the core. Link 0 is down if `is_first_down` is set.
 type Campus { is_first_down: Bool = false, is_answering: Bool = true }
@@ -16,7 +21,7 @@ fn Campus.answer(self, links: [Int]) -> web.SendResult {
     "\{\"name\":\"link {link}\",\"capacity_kbps\":1000000,\"up\":{is_up}\}"
   })
 
-  :response(web.Response { status: 200, body: "\{\"links\":[{items.join(",")}]\}".into_bytes() })
+  reply_with(items)
 }
 
 Campus is grants.Site {
@@ -24,6 +29,19 @@ Campus is grants.Site {
     if not @is_answering { return :ok(:lost(:no_response)) }
     if path == "/links" { return :ok(@answer(List.filled_by(buildings, link => link))) }
     :ok(@answer(path.split_in(ascii_set("=&")).filter_map(word => word.to_int())))
+  }
+}
+
+// Answers with a path that goes round one link many times, each time with more capacity.
+type Loop { hops: Int }
+
+Loop is grants.Site {
+  fn send(self, _service: Str, _path: Str, _request: web.Request) -> grants.Site.send {
+    items = List.filled_by(
+      @hops,
+      hop => "\{\"name\":\"loop\",\"capacity_kbps\":{@hops + hop},\"up\":true\}",
+    )
+    :ok(reply_with(items))
   }
 }
 
@@ -56,5 +74,14 @@ fn main() {
     }
 
     check("left reserved", total_reserved(), 0)
+
+    start = Clock.monotonic()
+    with grants.Site = Loop { hops } {
+      _ = bandwidth.admit(Request { name: "loop", from: "0", to: "0", kbps: 1 })
+    }
+
+    check("reserved by the loop", total_reserved(), hops)
+    took = Clock.monotonic() - start
+    if took > 30s { panic("one answer took {took}") }
   }
 }
