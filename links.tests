@@ -41,3 +41,21 @@ test "the worst report that may be the latest is believed" (answers: List<Answer
     expect links.is_up("trunk") == candidates.all(each => each.is_up)
   }
 }
+
+type Statuses = List<(u8, Bool)>
+
+// Every step looks through a link's reports, so they mustn't pile up with the size of an answer.
+test "a link keeps at most two reports from an answer, whatever that lists" (
+  answers: List<Statuses>,
+) {
+  var links = Links.new()
+  for i, answer in answers {
+    links.hear_all(
+      answer.map(((capacity, is_up)) => trunk(capacity, is_up)),
+      asked_at: 0,
+      now: i + 1,
+    )
+    kept = links.heard.get("trunk") else continue
+    expect kept.count(report => report.at == i + 1) <= 2
+  }
+}
