@@ -61,6 +61,9 @@ pub fn Links.hear(edit self, report: Report, asked_at: Tick, now: Tick) {
 
   // One that's no worse than the new report can't matter any more, which keeps the list short.
   reports.retain(earlier => earlier.at > asked_at and earlier.is_worse_than(report))
+
+  // Nor can the new one, if the same answer has already said something at least as bad.
+  if reports.any(earlier => earlier.at == now and earlier.is_as_bad_as(report)) { return }
   reports.push(Heard { capacity: report.capacity, is_up: report.is_up, at: now })
 }
 
@@ -148,4 +151,8 @@ pub spec fn Links.has_fresh(self, report: Report, time: Tick) -> Bool {
 
 fn Heard.is_worse_than(self, report: Report) -> Bool {
   @capacity < report.capacity or (report.is_up and not @is_up)
+}
+
+fn Heard.is_as_bad_as(self, report: Report) -> Bool {
+  @capacity <= report.capacity and (report.is_up or not @is_up)
 }
