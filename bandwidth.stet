@@ -57,7 +57,11 @@ pub fn admit(request: Request, link_status: Service = Service {}) -> CallId fail
   }
 
   // The caller gets the id or the refusal that the network has.
-  claim if succeeds { Network.admit returned result }
+  claim before Network.refuse(_) { Network.refuse never called and Network.admit never called }
+  claim if succeeds {
+    Network.admit returned result and Network.refuse never called
+  }
+
   claim if fails Refusal(refusal) {
     Network.admit failed refusal
       or (Network.admit never called
@@ -97,6 +101,8 @@ unique type Backstop { id: CallId } cleanup Network.release(id)
 pub fn reserve(request: Request, link_status: Service = Service {}) -> Pending fails Refusal
     uses Network, grants.Site, Clock, tasks {
   claim before admit(wanted, asked) { wanted == request and asked == link_status }
+  claim never uses Network except [admit, Network.release]
+  claim admit.calls.size == 1 and release never called
   claim if succeeds { admit returned result.id and result.backstop.id == result.id }
 
   id = admit(request, link_status)
@@ -105,6 +111,7 @@ pub fn reserve(request: Request, link_status: Service = Service {}) -> Pending f
 
 // Keeps the bandwidth until the call is released or dropped. Fails if that has already happened.
 pub fn Pending.confirm(take self) -> CallId fails Gone uses Network {
+  claim never uses Network except [Network.holds, Network.release]
   claim if succeeds {
     result == @id and Network.holds(@id) returned true and Network.release never called
   } else {
@@ -119,6 +126,8 @@ pub fn Pending.confirm(take self) -> CallId fails Gone uses Network {
 
 // Gives the bandwidth back.
 pub fn Pending.release(take self) uses Network {
+  claim never uses Network except [Network.release]
+  claim before release(released) { released == @id }
   claim Network.release(@id) called
 
   Pending { id, backstop } = take self
@@ -128,10 +137,20 @@ pub fn Pending.release(take self) uses Network {
 
 // Ends a call, and gives back what it reserved. Returns false, and changes nothing, if it was
 // already released or dropped.
-pub fn release(call: CallId) -> ignorable Bool uses Network { Network.release(call) }
+pub fn release(call: CallId) -> ignorable Bool uses Network {
+  claim never uses Network except [Network.release]
+  claim Network.release.calls.size == 1 and Network.release(call) returned result
+
+  Network.release(call)
+}
 
 // Whether the call still has its bandwidth.
-pub fn holds(call: CallId) -> Bool uses Network { Network.holds(call) }
+pub fn holds(call: CallId) -> Bool uses Network {
+  claim never uses Network except [Network.holds]
+  claim Network.holds(call) returned result
+
+  Network.holds(call)
+}
 
 // Asks the service about every link, and drops the calls on those that are down. If the service
 // gives no usable answer in any of its attempts, it drops all of the calls. Call it regularly.
@@ -141,6 +160,12 @@ pub fn holds(call: CallId) -> Bool uses Network { Network.holds(call) }
 pub fn refresh(link_status: Service = Service {}) -> List<Drop> fails Trouble
     uses Network, grants.Site, Clock, tasks {
   claim before Service.get(asked, _) { asked == link_status }
+  claim never uses Network except [
+    Network.now,
+    Network.review,
+    Network.lose_service,
+    Network.take_drops,
+  ]
 
   // The question is dated from before it's asked, so that whatever is learned or admitted while it
   // waits counts as newer.
@@ -199,13 +224,33 @@ pub fn refresh(link_status: Service = Service {}) -> List<Drop> fails Trouble
 
 // Returns the dropped calls that haven't been returned yet, without asking the service. Hang them
 // up, since their bandwidth may be given to other calls.
-pub fn take_drops() -> List<Drop> uses Network { Network.take_drops() }
+pub fn take_drops() -> List<Drop> uses Network {
+  claim never uses Network except [Network.take_drops]
+  claim Network.take_drops.calls.size == 1 and Network.take_drops returned result
+
+  Network.take_drops()
+}
 
 // Returns each link that the service has reported, with its headroom.
-pub fn usage() -> List<LinkUse> uses Network { Network.usage() }
+pub fn usage() -> List<LinkUse> uses Network {
+  claim never uses Network except [Network.usage]
+  claim Network.usage returned result
+
+  Network.usage()
+}
 
 // Returns the refusals, oldest first. They're kept until `take_refusals` is called.
-pub fn refusals() -> List<Refusal> uses Network { Network.refusals() }
+pub fn refusals() -> List<Refusal> uses Network {
+  claim never uses Network except [Network.refusals]
+  claim Network.refusals returned result
+
+  Network.refusals()
+}
 
 // Returns the refusals, and forgets them.
-pub fn take_refusals() -> List<Refusal> uses Network { Network.take_refusals() }
+pub fn take_refusals() -> List<Refusal> uses Network {
+  claim never uses Network except [Network.take_refusals]
+  claim Network.take_refusals.calls.size == 1 and Network.take_refusals returned result
+
+  Network.take_refusals()
+}

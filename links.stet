@@ -21,7 +21,11 @@ pub type Links { heard: Map<Text, List<Heard>> = Map() }
 pub fn Links.new() -> Links { Links {} }
 
 // Returns the links in the order that they were first reported.
-pub fn Links.names(self) -> List<Text> { @heard.keys() }
+pub fn Links.names(self) -> List<Text> {
+  claim every link, _ in @heard { result.has(link) }
+
+  @heard.keys()
+}
 
 // A link that was never reported isn't up.
 pub fn Links.is_up(self, link: Str) -> Bool {

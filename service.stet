@@ -92,6 +92,13 @@ fn Service.get(self, path: Href) -> web.Response fails Trouble | NotGranted {
   // A request that may have reached the service never passes for one that wasn't made.
   claim if fails Trouble(:not_asked(_)) { has_own_fault() }
 
+  // Nor does a service that's silent or out of reach pass for a cancel, which would drop nothing.
+  claim if fails Trouble(:canceled) {
+    grants.Site.send never returned :ok(
+      :timed_out | :lost(_) | :truncated(_, _) | :not_sent(:timed_out | :refused(_))
+    )
+  }
+
   outcome = grants.SiteClient { service: @name, timeout: @timeout }.send(path, web.Request {})
   match outcome {
     :response(response) => response

@@ -40,6 +40,13 @@ pub port type State {
     }
   }
 
+  // Only an admission adds a call or a refusal.
+  claim every method except [admit] {
+    every id, _ in @ledger.calls { (old @ledger).calls.has(id) }
+  }
+
+  claim every method except [admit, refuse, take_refusals] { @refusals == old @refusals }
+
   // A drop or a refusal stays on its list, in order, until it's taken.
   claim every method except [take_drops] { begins_with(@drops, old @drops) }
   claim every method except [take_refusals] { begins_with(@refusals, old @refusals) }
@@ -116,9 +123,11 @@ internal fn State.admit(edit self, request: Request, path: [Report], asked_at: T
       and @refusals == old @refusals + [refusal]
   }
 
-  claim if fails {
-    every id, _ in @ledger.calls { (old @ledger).calls.has(id) }
+  claim every id, _ in @ledger.calls {
+    (old @ledger).calls.has(id) or if succeeds { id == result } else { false }
   }
+
+  claim if succeeds { @refusals == old @refusals }
 
   claim @drops_only_for(path, old @ledger)
 
@@ -215,7 +224,7 @@ internal fn State.usage(self) -> List<LinkUse> {
       and row.headroom == if row.is_up { row.capacity - row.reserved } else { 0 }
   }
 
-  claim result.all_distinct(row => row.name)
+  claim result.all_distinct(row => row.name) and result.map(row => row.name) == @links.names()
   claim every link: Text {
     if @links.is_up(link) {
       any row in result { row.name == link }
@@ -231,7 +240,11 @@ internal fn State.usage(self) -> List<LinkUse> {
   })
 }
 
-internal fn State.refusals(self) -> List<Refusal> { @refusals }
+internal fn State.refusals(self) -> List<Refusal> {
+  claim result == @refusals
+
+  @refusals
+}
 
 internal fn State.take_refusals(edit self) -> List<Refusal> {
   claim result == old @refusals and identical(self, State { ..old self, refusals: [] })
