@@ -6,6 +6,8 @@
 3. **Does "partway through" mean the admission or the conversation?** Both are covered. A failed admission holds nothing, and a `refresh` that gets no usable answer frees the calls in progress. So an outage of the service that outlasts the attempts ends every call on the campus.
 4. **What if the service reroutes a call in progress?** SPEC.md doesn't say. A call keeps the path that it was admitted on, and its path is never asked for again.
 5. **Should a service that asks for a pause end the calls in progress?** If the host's client has `max_rate`, it obeys a Retry-After of up to a day. A `refresh` waits that out, so the calls keep their bandwidth unwatched, and are only dropped if every attempt fails. The alternative is to drop them at once, but then a single 429 would end every call.
+6. **Should a `refresh` that fails drop the calls if a later one has succeeded meanwhile?** It does, since the service did fail all of its attempts. The alternative is to spare them, as it spares calls that were admitted meanwhile. Refreshes that run one at a time never meet this.
+7. **Can a call's id outlive its network?** Each network counts its ids from 1, so releasing one from another network, or from before a restart, can free somebody else's call. The alternative is to put a random mark in each id, for which the host would have to grant `Random`.
 
 ## Rules that must always hold
 1. A call holds its bandwidth on every link of its path, or on none.
@@ -22,11 +24,12 @@
 - A call needs at least 1 kbps. Its name is only a label, so admitting the same request twice reserves twice.
 - A pending call counts as any other: it keeps its bandwidth when a capacity is lowered, it can be dropped, and it has no time limit. A panic in the code that holds it releases it.
 - A failure of the service during an admission refuses that call, and drops no other.
-- A link that `/links` no longer lists counts as down, and keeps its last capacity, unless it was reported while that list was awaited. A link that's down shows a headroom of 0.
-- If answers overlap in time, or one lists a link twice, the lower capacity counts and "down" beats "up", until a later request says otherwise.
+- A link that `/links` no longer lists counts as down, and keeps its last capacity, unless it was reported while that list was awaited. A list says nothing of a link that has never been reported, so a slower answer can still admit a call onto it, until the next `refresh`. A link that's down shows a headroom of 0.
+- If answers overlap in time, or one lists a link twice, the lower capacity counts and "down" beats "up", until a later question is answered. A question dates from its first attempt, so a retry doesn't overrule bad news that arrived since then.
 - An answer is unusable if its status is unexpected, a field is missing, a capacity is negative, or it's over the HTTP client's 16 MiB. It's asked for again as a lost one is, after 100 ms. Its Retry-After is only obeyed if the host's client has `max_rate`.
 - A `refresh` fails and drops nothing if it's canceled, or if one of its requests can't leave the program, as for want of a socket, a token or TLS. It counts as canceled if its deadline comes before its turn under the host's rate limit.
 - A grant that allows fewer requests than there are attempts lowers the number of attempts. So under one without `max_calls`, a single lost request ends every call. If it allows none, nothing is dropped.
+- A `timeout` that's too short for the service counts as no answer, so a `refresh` with one ends every call. `0s` doesn't mean that there's no limit.
 - An unanswered `refresh` spares the calls that were admitted while it waited.
 - Calls that are dropped together are returned in no particular order.
 - Reservations are only kept in memory, so a restarted controller starts with none, and two processes don't share them.
