@@ -19,6 +19,7 @@ pub port type State {
   refusals: List<Refusal> = [],
   drops: List<Drop> = [],
   now: Tick = 0,
+  listed_at: Tick = 0,  // When the latest list of all links arrived.
 }
   // A call's id is the time of the answer that admitted it, so no id is used twice.
   claim every id, _ in @ledger.calls { Int(id) <= @now }
@@ -27,6 +28,10 @@ pub port type State {
   // No report is dated in the future, and only an answer changes what's known of the links.
   claim every link: Text { @links.is_quiet_since(link, @now) }
   claim every method except [admit, review, hear] { identical(@links, old @links) }
+
+  // Only a list of all links counts as one, and it never passes for newer than a later question.
+  claim @listed_at <= @now
+  claim every method except [review] { @listed_at == old @listed_at }
 
   // No call holds a link that's down.
   claim every _, call in @ledger.calls {
@@ -175,6 +180,9 @@ internal fn State.review(edit self, listed: [Report], asked_at: Tick) {
   require asked_at <= @now
   claim @has_heard(listed, asked_at, old self)
 
+  // It's newer than every question that's still waiting, however long ago it was asked for.
+  claim @listed_at > old @now
+
   // The links that it rules out are down, and it drops the calls on those and no others.
   claim every link: Text {
     if (old self).is_ruled_out(link, listed, asked_at) { not @links.is_up(link) }
@@ -192,11 +200,15 @@ internal fn State.review(edit self, listed: [Report], asked_at: Tick) {
     @links.names().filter(name => not names.has(name) and @links.is_quiet_since(name, asked_at))
   gone = unlisted.map(name => Report { name, capacity: @links.capacity(name), is_up: false })
   @hear(listed + gone, asked_at)
+  @listed_at = @now
 }
 
 // Drops the calls that were there at `asked_at`, when the service was asked in vain. One that has
 // been admitted since then has had a later answer.
 internal fn State.lose_service(edit self, trouble: Trouble, asked_at: Tick) {
+  // No call is hung up for want of an answer if a list arrived while that was awaited.
+  claim if old @listed_at > asked_at { identical(self, old self) }
+
   claim every id: CallId {
     @ledger.calls.get(id) == if Int(id) <= asked_at { none } else { (old @ledger).calls.get(id) }
   }

@@ -113,3 +113,64 @@ test "an admission during a lost refresh spares only its own call" {
   expect causes(lost) == Map.of_pairs([(x, no_answer), (y, no_answer)])
   expect bandwidth.holds(z) and headrooms() == [950, 1000]
 }
+
+// Takes this long over each request, and then passes it on to the fake service or gives a 503.
+type Slow { lag: Duration, is_working: Bool }
+
+Slow is grants.Site {
+  fn send(self, service: Str, path: Str, request: web.Request) -> grants.Site.send {
+    _ = tasks.sleep(@lag)
+    if @is_working { grants.Site.send(service, path, request) } else { :ok(web.reply(503)) }
+  }
+}
+
+type Action = admission | answered_refresh | refused_refresh | lost_refresh
+
+// `start` and `lag` are in halves of a second.
+data Job { action: Action, start: Int where 0 <= it <= 16, lag: Int where 0 <= it <= 3 }
+type Jobs = List<Job> where it.size <= 8
+
+// `calls` has the one that was admitted, or those that were dropped.
+data Run { action: Action, began: MonotonicTime, ended: MonotonicTime, calls: List<CallId> }
+
+fn run(job: Job) -> Run {
+  began = Clock.monotonic()
+  service = Slow { lag: 500ms * job.lag, is_working: job.action != :refused_refresh }
+  calls: List<CallId> = with grants.Site = service {
+    match job.action {
+      :admission => [admit("a", 1)]
+      :answered_refresh | :refused_refresh => bandwidth.refresh().map(drop => drop.id)
+      :lost_refresh => lost_refresh().map(drop => drop.id)
+    }
+  }
+
+  Run { action: job.action, began, ended: Clock.monotonic(), calls }
+}
+
+test "a failed refresh drops the calls from before it, unless a list arrives while it waits" (
+  jobs: Jobs,
+) {
+  (x, y) = set_up_campus()
+  var admitted_at = Map.of([x, y], id => (id, Clock.monotonic()))
+
+  // Each job has an offset of its own, so that no two act at the same moment.
+  runs = tasks.map_index(
+    jobs.size,
+    at => starting_at(500ms * jobs[at].start + 10ms * (at + 1), () => run(jobs[at])),
+  )
+
+  lists = runs.filter(done => done.action == :answered_refresh).map(done => done.ended)
+  for done in runs.sorted_by(each => each.ended) {
+    if done.action == :admission {
+      admitted_at[done.calls[0]] = done.ended
+    } else if lists.any(arrived => done.began <= arrived <= done.ended) {
+      expect done.calls.is_empty()
+    } else {
+      expect Set.of(done.calls)
+        == Set.of(admitted_at.keys().filter(id => admitted_at[id] < done.began))
+      admitted_at.retain((_, time) => time > done.began)
+    }
+  }
+
+  expect admitted_at.keys().all(bandwidth.holds)
+}
