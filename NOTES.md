@@ -6,17 +6,17 @@
 3. **Does "partway through" mean the admission or the conversation?** Both are covered. A failed admission holds nothing, and a `refresh` that gets no usable answer frees the calls in progress. So an outage of the service that outlasts the attempts ends every call on the campus.
 4. **What if the service reroutes a call in progress?** SPEC.md doesn't say. A call keeps the path that it was admitted on, and its path is never asked for again.
 5. **Should a service that asks for a pause end the calls in progress?** If the host's client has `max_rate`, it obeys a Retry-After of up to a day. A `refresh` waits that out, so the calls keep their bandwidth unwatched, and are only dropped if every attempt fails. The alternative is to drop them at once, but then a single 429 would end every call.
-6. **Should a `refresh` that fails drop the calls if a later one has succeeded meanwhile?** It does, since the service did fail all of its attempts. The alternative is to spare them, as it spares calls that were admitted meanwhile. Refreshes that run one at a time never meet this.
-7. **Can a call's id outlive its network?** Each network counts its ids from 1, so releasing one from another network, or from before a restart, can free somebody else's call. The alternative is to put a random mark in each id, for which the host would have to grant `Random`.
+6. **Can a call's id outlive its network?** Each network counts its ids from 1, so releasing one from another network, or from before a restart, can free somebody else's call. The alternative is to put a random mark in each id, for which the host would have to grant `Random`.
 
 ## Rules that must always hold
 1. A call holds its bandwidth on every link of its path, or on none.
 2. No call is squeezed onto a link that lacks room for it, even after the link's capacity was lowered.
 3. Releasing a call gives back exactly what it reserved. Releasing one that's already gone changes nothing.
-4. No call keeps its bandwidth once one of its links is reported down, or the service is found to have stopped answering, and the controller is told of each call that's dropped.
+4. No call keeps its bandwidth once one of its links is reported down, or the service is found to have stopped answering, and the controller is told of each call that's dropped. A `refresh` that begins after the last usable list of links, and fails all of its attempts, drops every call from before it.
 5. A pending reservation is never forgotten: it's confirmed, released or handed back.
 6. A call that fits is admitted. Operators can see why any other was refused, and the first link that lacked room.
 7. The package calls the service that the host names, and nothing else.
+8. No call is dropped for want of an answer if a usable list of links arrived while that answer was awaited.
 
 ## Other rules
 - A path that crosses a link twice reserves the bandwidth there twice. A path with no links is admitted, and reserves nothing.
@@ -30,6 +30,6 @@
 - A `refresh` fails and drops nothing if it's canceled, or if one of its requests can't leave the program, as for want of a socket, a token or TLS. It counts as canceled if its deadline comes before its turn under the host's rate limit.
 - A grant that allows fewer requests than there are attempts lowers the number of attempts. So under one without `max_calls`, a single lost request ends every call. If it allows none, nothing is dropped.
 - A `timeout` that's too short for the service counts as no answer, so a `refresh` with one ends every call. `0s` doesn't mean that there's no limit.
-- An unanswered `refresh` spares the calls that were admitted while it waited.
+- An admission that succeeds while an unanswered `refresh` waits spares its own call and no other, since it says nothing of the other links.
 - Calls that are dropped together are returned in no particular order.
 - Reservations are only kept in memory, so a restarted controller starts with none, and two processes don't share them.

@@ -153,7 +153,8 @@ pub fn holds(call: CallId) -> Bool uses Network {
 }
 
 // Asks the service about every link, and drops the calls on those that are down. If the service
-// gives no usable answer in any of its attempts, it drops all of the calls. Call it regularly.
+// gives no usable answer in any of its attempts, it drops all of the calls from before it began,
+// unless another refresh has taken in a list meanwhile. Call it regularly.
 //
 // It returns what `take_drops` would, which includes the calls that an admission has dropped. It
 // fails with `:not_asked` or `:canceled`, and changes nothing, if the fault isn't the service's.

@@ -204,17 +204,20 @@ internal fn State.review(edit self, listed: [Report], asked_at: Tick) {
 }
 
 // Drops the calls that were there at `asked_at`, when the service was asked in vain. One that has
-// been admitted since then has had a later answer.
+// been admitted since then has had a later answer, and so have all of them if a list has arrived.
 internal fn State.lose_service(edit self, trouble: Trouble, asked_at: Tick) {
   // No call is hung up for want of an answer if a list arrived while that was awaited.
   claim if old @listed_at > asked_at { identical(self, old self) }
 
-  claim every id: CallId {
-    @ledger.calls.get(id) == if Int(id) <= asked_at { none } else { (old @ledger).calls.get(id) }
+  claim if old @listed_at <= asked_at {
+    every id: CallId {
+      @ledger.calls.get(id) == if Int(id) <= asked_at { none } else { (old @ledger).calls.get(id) }
+    }
   }
 
   claim every drop in @drops[(old @drops).size..] { drop.cause == :service_failed(trouble) }
 
+  if @listed_at > asked_at { return }
   drop_calls(edit @ledger, edit @drops, (id, _) => if Int(id) <= asked_at {
     :service_failed(trouble)
   } else {
