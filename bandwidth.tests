@@ -239,6 +239,21 @@ test "one lost request drops nothing, if the program then lacks the means to ask
   expect holds(id) and take_drops().is_empty()
 }
 
+test "a timeout of zero or less sends nothing, and ends no call" {
+  set_up_campus()
+  ids = [admit(call("ann", "bo", 100)), admit(call("cy", "di", 100))]
+  hasty = Service { timeout: each(0s, -1us, -1s, -forever) }
+
+  expect refresh(hasty) fails :not_asked(_)
+  expect admit(call("ann", "bo", 1), hasty) fails Refusal {
+    reason: :service_failed(:not_asked(_)),
+    ..,
+  }
+
+  expect grants.Site.send.calls.size == ids.size and refusals().size == 1
+  expect ids.all(holds) and take_drops().is_empty()
+}
+
 test "a refresh that's cut short or isn't allowed drops nothing" {
   set_up_campus()
   id = admit(call("ann", "bo", 100))

@@ -100,3 +100,12 @@ test "no admission outlasts its attempts, whatever the service and the other cal
     if callers[at].is_refresh { _ = bandwidth.refresh() } else { expect time_admission() < 7s }
   }))
 }
+
+test "a refresh with a timeout of zero doesn't blame a healthy service"
+    with grants.Site = limited_to(100) {
+  with_service([], () => {
+    id = bandwidth.admit(request)
+    expect bandwidth.refresh(bandwidth.Service { timeout: 0s }) fails :not_asked(_)
+    expect bandwidth.holds(id)
+  })
+}
