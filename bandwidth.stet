@@ -74,6 +74,11 @@ pub fn admit(request: Request, link_status: Service = Service {}) -> CallId fail
         })
   }
 
+  // A timeout that leaves the service no time is the controller's fault.
+  claim if link_status.timeout <= 0s {
+    fails Refusal(refusal) and refusal.reason is :service_failed(:not_asked(_))
+  }
+
   asked_at = Network.now()
   answer = link_status.path(request.from, request.to) catch trouble {
     fail refuse(request, :service_failed(trouble))
@@ -191,6 +196,8 @@ pub fn refresh(link_status: Service = Service {}) -> List<Drop> fails Trouble
     not service.has_own_fault()
       and grants.Site.send never returned :ok(:canceled(_) | :not_sent(:no_turn(_)))
   }
+
+  claim if link_status.timeout <= 0s { fails :not_asked(_) }
 
   // If the fault is the service's, it's given up on. If not, nothing changes.
   claim before Network.lose_service(trouble, _) { Service.all_links failed trouble }

@@ -89,6 +89,9 @@ fn Service.with_retries<T: Owned>(self, ask: fn() -> T fails Trouble | NotGrante
 fn Service.get(self, path: Href) -> web.Response fails Trouble | NotGranted {
   claim before grants.Site.send(name, _, request) { name == @name and request.timeout == @timeout }
 
+  // The service always has some time to answer, or its silence would mean nothing.
+  claim before grants.Site.send(_, _, request) { request.timeout is some(time) and time > 0s }
+
   // A request that may have reached the service never passes for one that wasn't made.
   claim if fails Trouble(:not_asked(_)) { has_own_fault() }
 
