@@ -193,10 +193,11 @@ pub fn refresh(link_status: Service = Service {}) -> List<Drop> fails Trouble
 
   // No call is hung up over something that went wrong in this program.
   claim before Network.lose_service(_, _) {
-    not service.has_own_fault()
+    not link_status.has_own_fault()
       and grants.Site.send never returned :ok(:canceled(_) | :not_sent(:no_turn(_)))
   }
 
+  // A timeout that leaves the service no time is one such thing.
   claim if link_status.timeout <= 0s { fails :not_asked(_) }
 
   // If the fault is the service's, it's given up on. If not, nothing changes.

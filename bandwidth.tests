@@ -254,6 +254,12 @@ test "a timeout of zero or less sends nothing, and ends no call" {
   expect ids.all(holds) and take_drops().is_empty()
 }
 
+test "the shortest positive timeout is accepted" {
+  set_up_campus()
+  brief = Service { timeout: 1us }
+  expect holds(admit(call("ann", "bo", 100), brief)) and refresh(brief).is_empty()
+}
+
 test "a refresh that's cut short or isn't allowed drops nothing" {
   set_up_campus()
   id = admit(call("ann", "bo", 100))

@@ -14,7 +14,8 @@ const pause = 100ms
 
 pub type Attempts = Int where it >= 1
 
-// `name` is what the host's grant calls the service, and `timeout` limits each attempt.
+// `name` is what the host's grant calls the service, and `timeout` limits each attempt. With one of
+// zero or less, nothing is sent and the trouble is `:not_asked`.
 pub data Service { name: Text = "link-status", timeout: Duration = 2s, attempts: Attempts = 3 }
 
 // No field has a default, since a guess could admit a call that doesn't fit.
@@ -54,7 +55,7 @@ internal fn Service.all_links(self) -> List<Report> fails Trouble {
   // A service that's out of reach never passes for one that wasn't asked. Nor does one that failed
   // all the requests that the grant allows.
   claim if fails :not_asked(_) {
-    has_own_fault()
+    @has_own_fault()
       or (Service.get.calls.size == 1 and grants.Site.send returned :ok(:not_sent(:not_granted)))
   }
 
@@ -65,6 +66,10 @@ internal fn Service.all_links(self) -> List<Report> fails Trouble {
 // caller's deadline is near. Either would have calls dropped for a single fault.
 fn Service.with_retries<T: Owned>(self, ask: fn() -> T fails Trouble | NotGranted) -> T
     fails Trouble {
+  if @timeout <= 0s {
+    fail :not_asked("a timeout of {@timeout} leaves it no time to answer")
+  }
+
   var trouble = Trouble.canceled
   for attempt in 0..@attempts {
     if attempt > 0 and tasks.sleep(pause) is not :woke { fail :canceled }
@@ -87,13 +92,14 @@ fn Service.with_retries<T: Owned>(self, ask: fn() -> T fails Trouble | NotGrante
 }
 
 fn Service.get(self, path: Href) -> web.Response fails Trouble | NotGranted {
+  proved require @timeout > 0s
   claim before grants.Site.send(name, _, request) { name == @name and request.timeout == @timeout }
 
   // The service always has some time to answer, or its silence would mean nothing.
   claim before grants.Site.send(_, _, request) { request.timeout is some(time) and time > 0s }
 
   // A request that may have reached the service never passes for one that wasn't made.
-  claim if fails Trouble(:not_asked(_)) { has_own_fault() }
+  claim if fails Trouble(:not_asked(_)) { @has_own_fault() }
 
   // Nor does a service that's silent or out of reach pass for a cancel, which would drop nothing.
   claim if fails Trouble(:canceled) {
@@ -129,8 +135,9 @@ fn reports_in(response: web.Response) -> List<Report> fails Trouble {
 }
 
 // Whether a request couldn't be sent for want of something in this program.
-internal spec fn has_own_fault() -> Bool {
-  grants.Site.send returned :ok(
-    :invalid(_) | :not_sent(:denied | :too_many | :no_credential | :tls_unavailable)
-  )
+internal spec fn Service.has_own_fault(self) -> Bool {
+  @timeout <= 0s
+    or grants.Site.send returned :ok(
+      :invalid(_) | :not_sent(:denied | :too_many | :no_credential | :tls_unavailable)
+    )
 }
