@@ -14,7 +14,7 @@
 3. Releasing a call gives back exactly what it reserved. Releasing one that's already gone changes nothing.
 4. No call keeps its bandwidth once one of its links is reported down, or the service is found to have stopped answering, and the controller is told of each call that's dropped. A `refresh` that begins after the last usable list of links, and fails all of its attempts, drops every call from before it.
 5. A pending reservation is never forgotten: it's confirmed, released or handed back.
-6. A call that fits is admitted. Operators can see why any other was refused, and the first link that lacked room.
+6. A call that fits is admitted, and an admission has all the attempts that the host gave it. Operators can see why any other was refused, and the first link that lacked room.
 7. The package calls the service that the host names, and nothing else.
 8. No call is dropped for want of an answer if a usable list of links arrived while that answer was awaited.
 
@@ -28,6 +28,7 @@
 - If answers overlap in time, or one lists a link twice, the lower capacity counts and "down" beats "up", until a later question is answered. A question dates from its first attempt, so a retry doesn't overrule bad news that arrived since then.
 - An answer is unusable if its status is unexpected, a field is missing, a capacity is negative, or it's over the HTTP client's 16 MiB. It's asked for again as a lost one is, after 100 ms. Its Retry-After is only obeyed if the host's client has `max_rate`.
 - A `refresh` fails and drops nothing if it's canceled, or if one of its requests can't leave the program, as for want of a socket, a token or TLS. It counts as canceled if its deadline comes before its turn under the host's rate limit.
+- An admission's time limit is `attempts` times the sum of `timeout` and the 100 ms pause. Waits for the rate limit and timers that fire late count against it, so once those add up to 100 ms they cut into its last attempts.
 - A grant that allows fewer requests than there are attempts lowers the number of attempts. So under one without `max_calls`, a single lost request ends every call. If it allows none, nothing is dropped.
 - A `timeout` that's positive but too short for the service counts as no answer, so a `refresh` with one ends every call.
 - An admission that succeeds while an unanswered `refresh` waits spares its own call and no other, since it says nothing of the other links.
