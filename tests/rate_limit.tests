@@ -86,6 +86,17 @@ test "a refresh waits out each pause, and only drops calls if every attempt fail
   expect drops.size == if failures == 3 { 1 } else { 0 }
 }
 
+test "a refresh whose deadline comes before the end of a pause drops nothing"
+    with grants.Site = limited_to(100) {
+  with_service([:links, :pause(3600)], () => {
+    id = bandwidth.admit(request)
+    start = Clock.monotonic()
+    expect tasks.limit_waits(10s, () => bandwidth.refresh()) fails :canceled
+    expect Clock.monotonic() - start < 11s
+    expect bandwidth.holds(id) and bandwidth.take_drops().is_empty()
+  })
+}
+
 // `delay` is in tenths of a second.
 data Caller { is_refresh: Bool, delay: u8 }
 type Replies = List<Reply> where it.size <= 8
