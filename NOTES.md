@@ -23,7 +23,7 @@
 - An answer is unusable if its status is unexpected, a field is missing, a capacity is negative, or it's over the HTTP client's 16 MiB. It's asked for again as a lost one is, after 100 ms. Its Retry-After is only obeyed if the host's client has `max_rate`.
 - A `refresh` fails and drops nothing if it's canceled, or if one of its requests can't leave the program, as for want of a socket, a token or TLS. It counts as canceled if its deadline comes before its turn under the host's rate limit.
 - An admission's time limit is `attempts` times the sum of `timeout` and the 100 ms pause. Waits for the rate limit and timers that fire late count against it, so once those add up to 100 ms they cut into its last attempts.
-- A grant that allows fewer requests than there are attempts lowers the number of attempts. So under one without `max_calls`, a single lost request ends every call. If it allows none, nothing is dropped.
+- A grant that allows fewer requests than there are attempts lowers the number of attempts. If it allows none, nothing is dropped.
 - A `timeout` that's positive but too short for the service counts as no answer, so a `refresh` with one ends every call.
 - An admission that succeeds while an unanswered `refresh` waits spares its own call and no other, since it says nothing of the other links.
 - Calls that are dropped together are returned in no particular order.
