@@ -2,21 +2,26 @@
 
 ## Rules that must always hold
 1. A call holds its bandwidth on every link of its path, or on none.
-2. No call is squeezed onto a link that lacks room for it, even after the link's capacity was lowered.
+2. Whatever its priority, no call is squeezed onto a link that lacks room for it, even after the link's capacity was lowered.
 3. Releasing a call gives back exactly what it reserved. Releasing one that's already gone changes nothing.
-4. No call keeps its bandwidth once one of its links is reported down, or the service is found to have stopped answering, and the controller is told of each call that's dropped. A `refresh` that begins after the last usable list of links, and fails all of its attempts, drops every call from before it.
+4. Whatever its priority, no call keeps its bandwidth once one of its links is reported down, or the service is found to have stopped answering, and the controller is told of each call that's dropped. A `refresh` that begins after the last usable list of links, and fails all of its attempts, drops every call from before it.
 5. A pending reservation is never forgotten: it's confirmed, released or handed back.
-6. A call that fits is admitted, and an admission has all the attempts that the host gave it. Operators can see why each refused call was refused, and the first link that lacked room.
+6. A call that fits is admitted, and an admission has all the attempts that the host gave it, within the time limit below. Operators can see why each refused call was refused, and the first link that lacked room.
 7. The package calls the service that the host names, and nothing else.
 8. No call is dropped for want of an answer if a usable list of links arrived while that answer was awaited.
+9. A call is only bumped for one of higher priority that's admitted in the same step, and only if some link that both cross then lacks room for it. A refused call bumps nobody.
+10. No call is refused for want of room that calls of lower priority hold.
 
 ## Other rules
-- If a link's capacity is lowered below its use, the calls on it stay, and its headroom is negative until enough of them end.
+- If a link's capacity is lowered below its use, the calls on it stay, and its headroom is negative until enough of them end. A new call only gets onto it by bumping enough to bring it within its capacity, with the new call on it.
 - A call keeps the path that it was admitted on, even if the service reroutes it.
 - A path that crosses a link twice reserves the bandwidth there twice. A path with no links is admitted, and reserves nothing.
+- A refusal follows the path a crossing at a time, so its headroom is what the link had left after the call's earlier crossings.
+- The link in a bumped call's drop is judged once the whole step is done, with every call that stays counted, and with all of the bumped call's crossings of it counted together.
+- Calls count as admitted in the order that the service's answers arrive, and a ringing call from when it's reserved.
 - A link has one capacity for both directions.
 - A call needs at least 1 kbps. Its name is only a label, so admitting the same request twice reserves twice.
-- A pending call counts as any other: it keeps its bandwidth when a capacity is lowered, it can be dropped, and it has no time limit. A panic in the code that holds it releases it.
+- A pending call counts as any other: it keeps its bandwidth when a capacity is lowered, it can be dropped or bumped, and it has no time limit. It bumps others as soon as it's reserved, and they stay gone even if it's never answered. A panic in the code that holds it releases it.
 - A failure of the service during an admission refuses that call, and drops no other. But an outage that outlasts the attempts of a `refresh` ends every call on the campus.
 - A link that `/links` no longer lists counts as down, and keeps its last capacity, unless it was reported while that list was awaited. A list says nothing of a link that has never been reported, so a slower answer can still admit a call onto it, until the next `refresh`. A link that's down shows a headroom of 0.
 - If answers overlap in time, or one lists a link twice, the lower capacity counts and "down" beats "up", until a later question is answered. A question dates from its first attempt, so a retry doesn't overrule bad news that arrived since then.
