@@ -15,6 +15,7 @@ claim never uses grants.Site except [Service.get]
 
 pub type Kbps = ledger.Kbps
 pub type CallId = ledger.CallId
+pub type Priority = ledger.Priority
 pub type Request = ledger.Request
 pub type Service = service.Service
 pub type Attempts = service.Attempts

@@ -12,8 +12,11 @@ pub type Amount = Int where it >= 0
 // Identifies a reservation. A network never gives out the same one twice.
 pub type CallId = distinct Int
 
+// From the lowest to the highest.
+pub type Priority = low | normal | high | emergency
+
 // `name` is the controller's own label for the call. It's only shown, and needn't be unique.
-pub data Request { name: Text, from: Text, to: Text, kbps: Kbps }
+pub data Request { name: Text, from: Text, to: Text, kbps: Kbps, priority: Priority = :normal }
 
 // `path` has the names of the links, in order.
 pub data Call { request: Request, path: List<Text> }

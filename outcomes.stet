@@ -69,5 +69,6 @@ pub Gone is Shown {
 }
 
 fn describe(request: Request) -> Text {
-  "{request.name} ({request.from} to {request.to}, {request.kbps} kbps)"
+  priority = if request.priority == :normal { "" } else { ", {request.priority.name} priority" }
+  "{request.name} ({request.from} to {request.to}, {request.kbps} kbps{priority})"
 }
