@@ -27,6 +27,7 @@ pub type Drop = outcomes.Drop
 pub type Cause = outcomes.Cause
 pub type Gone = outcomes.Gone
 pub type LinkUse = state.LinkUse
+pub type ByPriority = ledger.ByPriority
 
 // Callers have no use for these, but Network's internal operations mention them.
 pub type Amount = ledger.Amount
@@ -241,7 +242,8 @@ pub fn take_drops() -> List<Drop> uses Network {
   Network.take_drops()
 }
 
-// Returns each link that the service has reported, with its headroom.
+// Returns each link that the service has reported, with its headroom and what each priority has
+// reserved.
 pub fn usage() -> List<LinkUse> uses Network {
   claim never uses Network except [Network.usage]
   claim Network.usage returned result

@@ -24,9 +24,17 @@ fn total_reserved() -> Int { usage().sum(link => link.reserved) }
 test "a call holds its path until it's released" {
   set_up_campus()
   id = admit(call("ann", "bo", 300))
+  by_priority = ByPriority { normal: 300 }
   expect usage() == [
-    LinkUse { name: "north", is_up: true, capacity: 1000, reserved: 300, headroom: 700 },
-    LinkUse { name: "core", is_up: true, capacity: 500, reserved: 300, headroom: 200 },
+    LinkUse {
+      name: "north",
+      is_up: true,
+      capacity: 1000,
+      reserved: 300,
+      headroom: 700,
+      by_priority,
+    },
+    LinkUse { name: "core", is_up: true, capacity: 500, reserved: 300, headroom: 200, by_priority },
   ]
 
   expect holds(id) and release(id)

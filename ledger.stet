@@ -28,11 +28,38 @@ pub spec fn load(path: [Text], kbps: Int, link: Text) -> Int {
 
 pub spec fn Call.share(self, link: Text) -> Int { load(@path, @request.kbps, link) }
 
-pub type Ledger { pub readonly calls: Map<CallId, Call> = Map(), totals: Map<Text, Amount> = Map() }
+// The call's share of a link, if it has this priority.
+pub spec fn Call.share_at(self, link: Text, priority: Priority) -> Int {
+  if @request.priority == priority { @share(link) } else { 0 }
+}
+
+// How much of a link the calls of each priority have reserved.
+pub data ByPriority { low: Amount = 0, normal: Amount = 0, high: Amount = 0, emergency: Amount = 0 }
+
+pub fn ByPriority.of(self, priority: Priority) -> edit Amount {
+  match priority {
+    :low => @low
+    :normal => @normal
+    :high => @high
+    :emergency => @emergency
+  }
+}
+
+pub type Ledger {
+  pub readonly calls: Map<CallId, Call> = Map(),
+  totals: Map<Text, ByPriority> = Map(),
+}
   // A link's total is what the calls that cross it need, so no call holds just a part of its path,
   // and nothing is held for a call that's gone.
   claim every link: Text {
     @reserved(link) == @calls.values().sum(call => call.share(link))
+  }
+
+  // So is each priority's part of it.
+  claim every link: Text {
+    every priority: Priority {
+      @by_priority(link).of(priority) == @calls.values().sum(call => call.share_at(link, priority))
+    }
   }
 
 pub fn Ledger.new() -> Ledger {
@@ -41,7 +68,12 @@ pub fn Ledger.new() -> Ledger {
   Ledger {}
 }
 
-pub fn Ledger.reserved(self, link: Str) -> Amount { @totals.get(link) else 0 }
+pub fn Ledger.by_priority(self, link: Str) -> ByPriority { @totals.get(link) else ByPriority {} }
+
+pub fn Ledger.reserved(self, link: Str) -> Amount {
+  total = @by_priority(link)
+  total.low + total.normal + total.high + total.emergency
+}
 
 // Reserves the call's bandwidth on each link of its path.
 pub fn Ledger.add(edit self, id: CallId, take call: Call) {
@@ -58,7 +90,7 @@ pub fn Ledger.add(edit self, id: CallId, take call: Call) {
       @reserved(link) == (old self).reserved(link) + load(call.path[..at], call.request.kbps, link)
     }
 
-    @totals.get_or_insert(hop, 0) += call.request.kbps
+    @totals.get_or_insert(hop, ByPriority {}).of(call.request.priority) += call.request.kbps
   }
 
   @calls[id] = call
@@ -95,7 +127,7 @@ pub fn Ledger.remove(edit self, id: CallId) -> Call? {
           + load(call.path[at..], call.request.kbps, link)
     }
 
-    @totals[hop] -= call.request.kbps
+    @totals[hop].of(call.request.priority) -= call.request.kbps
   }
 
   call

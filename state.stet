@@ -5,13 +5,26 @@ pub module
 
 must only panic explicitly
 
-import ./ledger { Amount, Call, CallId, Kbps, Ledger, Request, load }
+import ./ledger { Call, CallId, Kbps, Ledger, Request, load }
 import ./links { Links, Report, Tick }
 import ./outcomes { Cause, Drop, Reason, Refusal, Shortage, Trouble }
 
+pub type Priority = ledger.Priority
+
+pub type Amount = ledger.Amount
+
+pub type ByPriority = ledger.ByPriority
+
 // What an operator sees of a link, in kilobits a second. `headroom` is 0 if the link is down, and
-// negative if its capacity has been lowered below its use.
-pub data LinkUse { name: Text, is_up: Bool, capacity: Int, reserved: Int, headroom: Int }
+// negative if its capacity has been lowered below its use. `by_priority` adds up to `reserved`.
+pub data LinkUse {
+  name: Text,
+  is_up: Bool,
+  capacity: Int,
+  reserved: Int,
+  headroom: Int,
+  by_priority: ByPriority,
+}
 
 pub port type State {
   ledger: Ledger = Ledger.new(),
@@ -239,6 +252,13 @@ internal fn State.usage(self) -> List<LinkUse> {
       and row.headroom == if row.is_up { row.capacity - row.reserved } else { 0 }
   }
 
+  claim every row in result {
+    every priority: Priority {
+      row.by_priority.of(priority)
+        == @ledger.calls.values().sum(call => call.share_at(row.name, priority))
+    }
+  }
+
   claim result.all_distinct(row => row.name) and result.map(row => row.name) == @links.names()
   claim every link: Text {
     if @links.is_up(link) {
@@ -252,6 +272,7 @@ internal fn State.usage(self) -> List<LinkUse> {
     capacity: @links.capacity(name),
     reserved: @ledger.reserved(name),
     headroom: if @links.is_up(name) { @headroom(name) } else { 0 },
+    by_priority: @ledger.by_priority(name),
   })
 }
 

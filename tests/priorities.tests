@@ -1,6 +1,6 @@
 // Priorities and bumping, through what a controller sees.
 
-import bandwidth { CallId, Priority, Request }
+import bandwidth { ByPriority, CallId, Priority, Request }
 import grants
 
 with bandwidth
@@ -18,6 +18,8 @@ fn over(path: Str, name: Str, kbps: Int, priority: Priority = :normal) -> Reques
 fn place(path: Str, name: Str, kbps: Int, priority: Priority = :normal) -> CallId {
   bandwidth.admit(over(path, name, kbps, priority))
 }
+
+fn by_priority() -> List<ByPriority> { bandwidth.usage().map(link => link.by_priority) }
 
 test "a call is normal unless it says otherwise" {
   expect Request { name: "X", from: "ann", to: "bo", kbps: 1 }.priority == :normal
@@ -46,4 +48,21 @@ test "a refusal or a drop shows any priority but normal" {
   grants.Site.take_down("a")
   expect bandwidth.refresh().map(drop => "{drop}")
     == ["dropped X (X to bo, 600 kbps{shown}): link a is down"]
+}
+
+test "each link shows how much each priority has reserved" {
+  set_up_links()
+  _ = place("a b", "L", 1, :low)
+  _ = place("a", "X", 20)
+  high = place("a b a", "H", 150, :high)
+  _ = place("a", "E", 400, :emergency)
+  expect by_priority() == [
+    ByPriority { low: 1, normal: 20, high: 300, emergency: 400 },
+    ByPriority { low: 1, high: 150 },
+  ]
+
+  expect bandwidth.usage().map(link => link.reserved) == [721, 151]
+
+  bandwidth.release(high)
+  expect by_priority() == [ByPriority { low: 1, normal: 20, emergency: 400 }, ByPriority { low: 1 }]
 }
