@@ -25,6 +25,7 @@ pub type Shortage = outcomes.Shortage
 pub type Trouble = outcomes.Trouble
 pub type Drop = outcomes.Drop
 pub type Cause = outcomes.Cause
+pub type Bump = outcomes.Bump
 pub type Gone = outcomes.Gone
 pub type LinkUse = state.LinkUse
 pub type ByPriority = ledger.ByPriority
@@ -43,6 +44,9 @@ pub fn new_network() -> State { State.new() }
 
 // Asks the service for the call's path, and reserves its bandwidth on every link of it. A call
 // that's refused holds nothing, and is added to `refusals`.
+//
+// If there's no room, it bumps calls of lower priority to make some. Call `take_drops` straight
+// afterwards, since a bumped call crowds its links until it's hung up.
 pub fn admit(request: Request, link_status: Service = Service {}) -> CallId fails Refusal
     uses Network, grants.Site, Clock, tasks {
   claim before Service.get(asked, _) { asked == link_status }
@@ -163,8 +167,9 @@ pub fn holds(call: CallId) -> Bool uses Network {
 // gives no usable answer in any of its attempts, it drops all of the calls from before it began,
 // unless another refresh has taken in a list meanwhile. Call it regularly.
 //
-// It returns what `take_drops` would, which includes the calls that an admission has dropped. It
-// fails with `:not_asked` or `:canceled`, and changes nothing, if the fault isn't the service's.
+// It returns what `take_drops` would, which includes the calls that an admission has dropped or
+// bumped. It fails with `:not_asked` or `:canceled`, and changes nothing, if the fault isn't the
+// service's.
 pub fn refresh(link_status: Service = Service {}) -> List<Drop> fails Trouble
     uses Network, grants.Site, Clock, tasks {
   claim before Service.get(asked, _) { asked == link_status }

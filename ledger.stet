@@ -15,6 +15,8 @@ pub type CallId = distinct Int
 // From the lowest to the highest.
 pub type Priority = low | normal | high | emergency
 
+pub fn Priority.is_below(self, other: Priority) -> Bool { Int(self) < Int(other) }
+
 // `name` is the controller's own label for the call. It's only shown, and needn't be unique.
 pub data Request { name: Text, from: Text, to: Text, kbps: Kbps, priority: Priority = :normal }
 
@@ -70,9 +72,17 @@ pub fn Ledger.new() -> Ledger {
 
 pub fn Ledger.by_priority(self, link: Str) -> ByPriority { @totals.get(link) else ByPriority {} }
 
-pub fn Ledger.reserved(self, link: Str) -> Amount {
+pub fn Ledger.reserved(self, link: Str) -> Amount { @reserved_from(link, :low) }
+
+// What the calls of this priority and above have reserved.
+pub fn Ledger.reserved_from(self, link: Str, lowest: Priority) -> Amount {
   total = @by_priority(link)
-  total.low + total.normal + total.high + total.emergency
+  match lowest {
+    :low => total.low + total.normal + total.high + total.emergency
+    :normal => total.normal + total.high + total.emergency
+    :high => total.high + total.emergency
+    :emergency => total.emergency
+  }
 }
 
 // Reserves the call's bandwidth on each link of its path.

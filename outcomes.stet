@@ -2,8 +2,8 @@
 
 import ./ledger { CallId, Request }
 
-// `headroom` is what the link had left for the call. It's negative if the link's capacity has been
-// lowered below its use.
+// `headroom` is what the link would have had left for the call, with every call of lower priority
+// gone. It's negative if the link's capacity has been lowered below what the others use.
 pub data Shortage { link: Text, headroom: Int }
 
 // Why the link-status service gave no usable answer. The last two say nothing about the service:
@@ -16,8 +16,12 @@ pub type Reason = no_room(Shortage) | link_down(Text) | no_path | service_failed
 
 pub data Refusal { request: Request, reason: Reason }
 
+// `id` and `request` are those of the call that the bumped one made way for. `link` is the first
+// link of the bumped call's path that both cross, and that was left without room for it.
+pub data Bump { id: CallId, request: Request, link: Text }
+
 // `link_down` names the first link of the call's path that's down.
-pub type Cause = link_down(Text) | service_failed(Trouble)
+pub type Cause = link_down(Text) | service_failed(Trouble) | bumped(Bump)
 
 // A call whose bandwidth was freed without its controller asking. It has to be hung up.
 pub data Drop { id: CallId, request: Request, cause: Cause }
@@ -56,6 +60,7 @@ pub Cause is Shown {
     match self {
       :link_down(link) => "link {link} is down"
       :service_failed(trouble) => "{trouble}"
+      :bumped(bump) => "bumped from link {bump.link} by {describe(bump.request)}"
     }
   }
 }

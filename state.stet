@@ -5,14 +5,14 @@ pub module
 
 must only panic explicitly
 
+import ./bumping
 import ./ledger { Call, CallId, Kbps, Ledger, Request, load }
 import ./links { Links, Report, Tick }
 import ./outcomes { Cause, Drop, Reason, Refusal, Shortage, Trouble }
 
+// LinkUse mentions these.
 pub type Priority = ledger.Priority
-
 pub type Amount = ledger.Amount
-
 pub type ByPriority = ledger.ByPriority
 
 // What an operator sees of a link, in kilobits a second. `headroom` is 0 if the link is down, and
@@ -103,7 +103,8 @@ internal fn State.now(self) -> Tick {
 }
 
 // Reserves the call's bandwidth on every link of `path`, which is the service's answer to a
-// question that was asked at `asked_at`. If it can't, it reserves nothing and records why.
+// question that was asked at `asked_at`, and bumps calls of lower priority if that's the only way.
+// If it can't, it reserves nothing and records why.
 internal fn State.admit(edit self, request: Request, path: [Report], asked_at: Tick) -> CallId
     fails Refusal {
   require asked_at <= @now
@@ -151,14 +152,19 @@ internal fn State.admit(edit self, request: Request, path: [Report], asked_at: T
 
   @hear(path, asked_at)
   call = Call { request, path: path.map(report => report.name) }
-  if @find_obstacle(call.path, request.kbps) is some(reason) {
+  id = CallId(@now)
+  if @find_obstacle(call.path, request.kbps, counting_from: :low) is none {
+    @ledger.add(id, call)
+    return id
+  }
+
+  if @find_obstacle(call.path, request.kbps, counting_from: request.priority) is some(reason) {
     refusal = Refusal { request, reason }
     @refusals.push(refusal)
     fail refusal
   }
 
-  id = CallId(@now)
-  @ledger.add(id, call)
+  @drops.append(bumping.make_way(edit @ledger, @links, id, call))
   id
 }
 
@@ -348,10 +354,14 @@ fn drop_calls(
   drops.append(dropped)
 }
 
-fn State.headroom(self, link: Str) -> Int { @links.capacity(link) - @ledger.reserved(link) }
+// What the link would have left, if the calls below `counting_from` were gone.
+fn State.headroom(self, link: Str, counting_from: Priority = :low) -> Int {
+  @links.capacity(link) - @ledger.reserved_from(link, counting_from)
+}
 
-// Returns what stops a call at the first link of its path that can't carry it.
-fn State.find_obstacle(self, path: [Text], kbps: Kbps) -> Reason? {
+// Returns what stops a call at the first link of its path that couldn't carry it, even if the calls
+// below `counting_from` were gone.
+fn State.find_obstacle(self, path: [Text], kbps: Kbps, counting_from: Priority) -> Reason? {
   claim if result is some(reason) {
     @is_first_obstacle(reason, path, kbps)
   } else {
@@ -366,7 +376,7 @@ fn State.find_obstacle(self, path: [Text], kbps: Kbps) -> Reason? {
 
     if not @links.is_up(hop) { return :link_down(hop) }
     edit used = planned.get_or_insert(hop, 0)
-    headroom = @headroom(hop) - used
+    headroom = @headroom(hop, counting_from) - used
     if headroom < kbps { return :no_room(Shortage { link: hop, headroom }) }
     used += kbps
   }
