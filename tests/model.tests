@@ -1,7 +1,8 @@
 // Compares the package with a plain model that's written from the spec, through what a user sees.
 
-import bandwidth { CallId, Drop, Request }
+import bandwidth { CallId, Drop, Priority, Request }
 import grants
+import random
 
 with bandwidth
 
@@ -10,8 +11,8 @@ type Small = Int where 0 <= it <= 6
 type Route = List<Link> where it.size <= 4
 
 type Step =
-  | admit(Route, Small)
-  | ring_and_give_up(Route, Small)
+  | admit(Route, Small, Priority)
+  | ring_and_give_up(Route, Small, Priority)
   | release(Small)
   | set_capacity(Link, Small)
   | set_up(Link, Bool)
@@ -22,7 +23,22 @@ type Step =
 
 const outage = "the link-status service gave a bad answer: status 503"
 
-data ModelCall { id: CallId, route: List<Link>, kbps: Int }
+const highest_first: List<Priority> = [:emergency, :high, :normal, :low]
+
+data ModelCall { id: CallId, route: List<Link>, kbps: Int, priority: Priority }
+
+fn ModelCall.describe(self) -> Text {
+  shown = if @priority == :normal { "" } else { ", {@priority.name} priority" }
+  "call (x to y, {@kbps} kbps{shown})"
+}
+
+fn priorities_below(priority: Priority) -> List<Priority> {
+  highest_first[(highest_first.find(priority) else panic("it isn't listed")) + 1..]
+}
+
+fn use_of(link: Link, calls: [ModelCall]) -> Int {
+  calls.sum(call => call.kbps * call.route.count(hop => hop == link))
+}
 
 type Model {
   capacities: List<Int> = [10, 10, 10],
@@ -34,15 +50,15 @@ type Model {
   refusals: List<Text> = [],
 }
 
-fn Model.reserved(self, link: Link) -> Int {
-  @calls.sum(call => call.kbps * call.route.count(hop => hop == link))
+fn Model.reserved(self, link: Link) -> Int { use_of(link, @calls) }
+
+fn Model.not_below(self, priority: Priority) -> List<ModelCall> {
+  @calls.filter(call => not priorities_below(priority).has(call.priority))
 }
 
 fn Model.drop_where(edit self, cause_of: fn(ModelCall) -> Text?) {
   for call in @calls {
-    if cause_of(call) is some(cause) {
-      @untold[call.id] = "dropped call (x to y, {call.kbps} kbps): {cause}"
-    }
+    if cause_of(call) is some(cause) { @untold[call.id] = "dropped {call.describe()}: {cause}" }
   }
 
   @calls.retain(call => cause_of(call) is none)
@@ -61,31 +77,60 @@ fn Model.expect_told(edit self, drops: [Drop]) {
 }
 
 // Asks about a call, and returns why it has to be refused.
-fn Model.ask(edit self, route: [Link], kbps: Int) -> Text? {
+fn Model.ask(edit self, route: [Link], kbps: Int, priority: Priority) -> Text? {
   if not @is_answering { return outage }
 
   @learn_of(route)
   for at, link in route {
     if not @are_up[Int(link)] { return "link {link.name} is down" }
-    left = @capacities[Int(link)] - @reserved(link) - kbps * route[..at].count(hop => hop == link)
+    used = use_of(link, @not_below(priority)) + kbps * route[..at].count(hop => hop == link)
+    left = @capacities[Int(link)] - used
     if left < kbps { return "link {link.name} has {left} kbps of headroom" }
   }
 
   none
 }
 
-fn place(edit model: Model, route: [Link], kbps: Int, is_answered: Bool) {
+// Drops the calls that have to make way for a new one. `calls` is in the order of admission.
+fn Model.bump_for(edit self, new: ModelCall) {
+  var staying = @not_below(new.priority) + [new]
+  for priority in priorities_below(new.priority) {
+    for call in @calls.filter(call => call.priority == priority) {
+      if @lacks_room(call, new, staying) is none { staying.push(call) }
+    }
+  }
+
+  before = self
+  @drop_where(call => if staying.has(call) {
+    none
+  } else {
+    link = before.lacks_room(call, new, staying) else panic("it was bumped for nothing")
+    "bumped from link {link.name} by {new.describe()}"
+  })
+}
+
+// Returns the first link that the call shares with the new one, and where it wouldn't fit.
+fn Model.lacks_room(self, call: ModelCall, new: ModelCall, staying: [ModelCall]) -> Link? {
+  call.route.first_where(
+    link => new.route.has(link)
+      and use_of(link, staying) + use_of(link, [call]) > @capacities[Int(link)]
+  )
+}
+
+fn place(edit model: Model, route: [Link], kbps: Int, priority: Priority, is_answered: Bool) {
   grants.Site.set_path("x", "y", route.map(link => "{link.name}"))
-  expected = model.ask(route, kbps)
-  pending = bandwidth.reserve(Request { name: "call", from: "x", to: "y", kbps }) catch refusal {
+  expected = model.ask(route, kbps, priority)
+  request = Request { name: "call", from: "x", to: "y", kbps, priority }
+  pending = bandwidth.reserve(request) catch refusal {
     expect expected == "{refusal.reason}"
     model.refusals.push("{refusal.reason}")
     return
   }
 
   id = pending.id
+  model.bump_for(ModelCall { id, route, kbps, priority })
   if is_answered {
-    model.calls.push(ModelCall { id: pending.confirm(), route, kbps })
+    model.calls.push(ModelCall { id: pending.confirm(), route, kbps, priority })
   } else {
     pending.release()
   }
@@ -96,8 +141,9 @@ fn place(edit model: Model, route: [Link], kbps: Int, is_answered: Bool) {
 
 fn take_step(edit model: Model, step: Step) {
   match step {
-    :admit(route, size) => place(edit model, route, size + 1, is_answered: true)
-    :ring_and_give_up(route, size) => place(edit model, route, size + 1, is_answered: false)
+    :admit(route, size, priority) => place(edit model, route, size + 1, priority, is_answered: true)
+    :ring_and_give_up(route, size, priority) =>
+      place(edit model, route, size + 1, priority, is_answered: false)
     :release(age) => if model.every_id.reversed().get(age) is some(id) {
       expect bandwidth.release(id) == model.calls.any(call => call.id == id)
       model.calls.retain(call => call.id != id)
@@ -135,11 +181,11 @@ fn refresh(edit model: Model) {
   }
 }
 
-test "the package agrees with a plain list of calls" (steps: List<Step>) {
+fn expect_agreement(steps: [Step]) {
   var model = Model {}
   for link in Link.all { grants.Site.set_link(link.name, 10) }
 
-  for step in steps + [:refresh] {
+  for step in steps {
     take_step(edit model, step)
 
     expect bandwidth.refusals().map(refusal => "{refusal.reason}") == model.refusals
@@ -147,6 +193,30 @@ test "the package agrees with a plain list of calls" (steps: List<Step>) {
     for link in Link.all {
       shown = bandwidth.usage().filter(each => each.name == link.name)
       expect shown.sum(each => each.reserved) == model.reserved(link)
+      for priority in Priority.all {
+        expect shown.sum(each => each.by_priority.of(priority))
+          == use_of(link, model.calls.filter(call => call.priority == priority))
+      }
     }
   }
+}
+
+test "the package agrees with a plain list of calls" (steps: List<Step>) {
+  expect_agreement(steps + [:refresh])
+}
+
+// This keeps the links crowded, so that many admissions have several calls to choose from.
+test "the package agrees with the list about who is bumped from crowded links" (seed: Int) {
+  var rng = random.new(seed), steps = List<Step>()
+  for link in Link.all { steps.push(:set_capacity(link, 6)) }
+  for _ in 0..40 {
+    route = List.filled_by(1 + rng.below(3), _ => Link.all[rng.below(3)])
+    steps.push(:admit(route, rng.below(5), Priority.all[rng.below(4)]))
+    if rng.below(3) == 0 { steps.push(:release(rng.below(7))) }
+    if rng.below(9) == 0 {
+      steps.push(:set_capacity(Link.all[rng.below(3)], 3 + rng.below(4)))
+    }
+  }
+
+  expect_agreement(steps + [:refresh])
 }

@@ -1,6 +1,6 @@
 // Several callers at once, while requests and answers are lost, held up and reordered.
 
-import bandwidth { CallId, Drop, Request }
+import bandwidth { CallId, Drop, Priority, Request }
 import cores
 import grants
 import sim
@@ -17,12 +17,14 @@ fn set_up_campus() {
   grants.Site.set_path("1", "bo", ["narrow", "wide"])
 }
 
-fn request(caller: Int) -> Request {
-  Request { name: "call {caller}", from: "{caller % 2}", to: "bo", kbps: 100 }
+fn request(caller: Int, priority: Priority = :normal) -> Request {
+  Request { name: "call {caller}", from: "{caller % 2}", to: "bo", kbps: 100, priority }
 }
 
-fn try_call(caller: Int) -> CallId? {
-  pending = bandwidth.reserve(request(caller)) catch _ { return none }
+fn try_call(caller: Int) -> CallId? { try_with_priority(caller, :normal) }
+
+fn try_with_priority(caller: Int, priority: Priority) -> CallId? {
+  pending = bandwidth.reserve(request(caller, priority)) catch _ { return none }
   _ = tasks.sleep(10ms)
   pending.confirm() catch _ { none }
 }
@@ -35,6 +37,25 @@ test "callers who race for the last room get exactly what there is" {
   expect ids.size == 2 and has_exactly(2)
   expect bandwidth.refusals().map(refusal => "{refusal.reason}")
     == List.filled(2, "link narrow has 50 kbps of headroom")
+}
+
+test "however callers race for a full link, the highest two end up with it" {
+  set_up_campus()
+  lows = [bandwidth.admit(request(0, :low)), bandwidth.admit(request(1, :low))]
+  priorities: List<Priority> = [:low, :normal, :high, :emergency]
+  ids = simulate(
+    only: [],
+    () => tasks.map_index(4, caller => try_with_priority(caller, priorities[caller])),
+  )
+
+  expect ids.map(id => id is some(call) and bandwidth.holds(call)) == [false, false, true, true]
+  expect has_exactly(2)
+
+  // The normal call was either refused or bumped, and nobody was told twice.
+  drops = bandwidth.take_drops()
+  lost = drops.map(drop => drop.request) + bandwidth.refusals().map(refusal => refusal.request)
+  expect lost.map(each => each.priority).sorted_by(each => Int(each)) == [:low, :low, :low, :normal]
+  expect lows.all(id => drops.any(drop => drop.id == id and drop.cause is :bumped(_)))
 }
 
 test "of the cores that release one call at once, only one frees it" {
@@ -113,6 +134,24 @@ test "a slow answer doesn't admit a call onto a link that has since gone down or
   expect id is none and has_exactly(0)
   expect bandwidth.refusals().map(refusal => "{refusal.reason}")
     == [if is_down { "link narrow is down" } else { "link narrow has 99 kbps of headroom" }]
+}
+
+test "a call bumps those that are held when its answer arrives" {
+  set_up_campus()
+  ended = bandwidth.admit(request(0, :low))
+  kept = bandwidth.admit(request(1))
+  (urgent, later) = tasks.all(
+    () => with grants.Site = SlowAnswers {} { try_with_priority(2, :emergency) },
+    () => {
+      _ = tasks.sleep(500ms)
+      bandwidth.release(ended)
+      bandwidth.admit(request(3))
+    },
+  )
+
+  drops = bandwidth.take_drops()
+  expect drops.map(drop => drop.id) == [later] and bandwidth.holds(kept) and has_exactly(2)
+  expect drops[0].cause is :bumped(bump) and urgent == bump.id and bump.link == "narrow"
 }
 
 // Calls `overtake` while a refresh waits for its answer, and returns what each of them did.
