@@ -1,11 +1,12 @@
 // Runs far more calls and links than a campus has, against a service in the same process.
 
-import bandwidth { CallId, Request }
+import bandwidth { CallId, Priority, Request }
 import grants
 import web
 
 const buildings = 5000
 const calls = 200_000
+const crowd = 100_000
 const hops = 300_000  // Nearly all that an answer of 16 MiB can hold.
 
 fn reply_with(links: [Text]) -> web.SendResult {
@@ -45,13 +46,70 @@ Loop is grants.Site {
   }
 }
 
+// Answers with a path from a building's own link through three that every call shares, and that
+// `crowd` calls of 1 kbps fill.
+type Backbone {}
+
+Backbone is grants.Site {
+  fn send(self, _service: Str, path: Str, _request: web.Request) -> grants.Site.send {
+    :ok(
+      reply_with(
+        [path, "in", "core", "out"].map(
+          name => "\{\"name\":\"{name}\",\"capacity_kbps\":{crowd},\"up\":true\}"
+        )
+      )
+    )
+  }
+}
+
 fn check(what: Str, actual: Int, expected: Int) {
   if actual != expected { panic("{what}: {actual}, and not {expected}") }
 }
 
 fn total_reserved() -> Int { bandwidth.usage().sum(link => link.reserved) }
 
+fn call_from(building: Int, kbps: Int, priority: Priority) -> Request {
+  Request { name: "from {building}", from: "{building}", to: "0", kbps, priority }
+}
+
+fn check_time<E>(what: Str, limit: Duration, work: fn() fails E) fails E {
+  start = Clock.monotonic()
+  work()
+  took = Clock.monotonic() - start
+  Console.print("{what}: {took}")
+  if took > limit { panic("{what} took over {limit}") }
+}
+
+fn bump_half_of_a_crowd() {
+  with bandwidth.Network = bandwidth.new_network(), grants.Site = Backbone {} {
+    ids = List.filled_by(
+      crowd,
+      n => bandwidth.admit(call_from(n % buildings, 1, Priority.all[n % 3])),
+    )
+
+    // Neither a refusal nor a call that fits may visit the calls that are held.
+    check_time(
+      "10,000 refusals, and as many calls that fit",
+      5s,
+      () => for n in 0..10_000 {
+        _ = bandwidth.admit(call_from(0, crowd, :high)) catch _ { ids[0] }
+        bandwidth.release(ids[n])
+        _ = bandwidth.admit(call_from(n % buildings, 1, Priority.all[n % 3]))
+      },
+    )
+
+    check("refused", bandwidth.take_refusals().size, 10_000)
+    check_time("bumping half", 1s, () => {
+      _ = bandwidth.admit(call_from(0, crowd / 2, :emergency))
+    })
+
+    check("bumped", bandwidth.take_drops().size, crowd / 2)
+  }
+}
+
 fn main() {
+  bump_half_of_a_crowd()
+
   with bandwidth.Network = bandwidth.new_network() {
     var ids = List<CallId>()
     with grants.Site = Campus {} {
@@ -83,5 +141,12 @@ fn main() {
     check("reserved by the loop", total_reserved(), hops)
     took = Clock.monotonic() - start
     if took > 30s { panic("one answer took {took}") }
+
+    // One such call bumps another.
+    with grants.Site = Loop { hops } {
+      check_time("bumping the loop", 30s, () => { _ = bandwidth.admit(call_from(0, 1, :high)) })
+    }
+
+    check("bumped by the loop", bandwidth.take_drops().size, 1)
   }
 }
