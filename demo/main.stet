@@ -1,7 +1,8 @@
-// A small call controller. It places some calls, shows what an operator would see, and then watches
-// the links until its calls have been dropped. README.md says how to run it.
+// A small call controller. It places some calls, one of them an emergency, shows what an operator
+// would see, and then watches the links until its calls have been dropped. README.md says how to
+// run it.
 
-import bandwidth { CallId, Drop, Request }
+import bandwidth { CallId, Drop, Priority, Request }
 import grants
 import settings
 import tasks
@@ -9,6 +10,15 @@ import web
 
 // This is how often the package tries a request, unless it's given a `bandwidth.Service`.
 const attempts = 3
+
+// The video calls fill the link to the dorms, so the last call has to bump one.
+const schedule: List<(Text, Int, Priority)> = [
+  ("lecture", 2000, :normal),
+  ("seminar", 2000, :normal),
+  ("tutorial", 2000, :normal),
+  ("voice", 64, :normal),
+  ("security", 1000, :emergency),
+]
 
 // A grant counts its requests and keeps them, so each call into the package gets a new one.
 fn place(api: web.Client, request: Request) -> CallId {
@@ -21,6 +31,13 @@ fn refresh(api: web.Client) -> List<Drop> {
   with grants.Site = grants.allow(api, [rule]) { bandwidth.refresh() }
 }
 
+fn hang_up(edit calls: Map<CallId, Text>, drops: [Drop]) {
+  for drop in drops {
+    Console.print("{drop}")
+    calls.swap_remove(drop.id)  // A real controller hangs up here.
+  }
+}
+
 fn print_links() {
   for link in bandwidth.usage() {
     status = if link.is_up { "{link.headroom} of {link.capacity} kbps free" } else { "down" }
@@ -30,14 +47,16 @@ fn print_links() {
 
 fn run(api: web.Client) {
   var calls = Map<CallId, Text>()
-  for (name, kbps) in [("lecture", 2000), ("seminar", 2000), ("tutorial", 2000), ("voice", 64)] {
-    id = place(api, Request { name, from: "library", to: "dorms", kbps }) catch refusal {
+  for (name, kbps, priority) in schedule {
+    {
+      calls[place(api, Request { name, from: "library", to: "dorms", kbps, priority })] = name
+      Console.print("admitted {name}")
+    } catch refusal {
       Console.print("{refusal}")
-      continue
     }
 
-    calls[id] = name
-    Console.print("admitted {name}")
+    // A bumped call crowds its links until it's hung up, so this doesn't wait for a refresh.
+    hang_up(edit calls, bandwidth.take_drops())
   }
 
   if calls.keys().first() is some(id) {
@@ -48,12 +67,7 @@ fn run(api: web.Client) {
 
   print_links()
   Console.print("watching {calls.size.with_noun("call", "calls")}")
-  while not calls.is_empty() and tasks.sleep(1s) is :woke {
-    for drop in refresh(api) {
-      Console.print("{drop}")
-      calls.swap_remove(drop.id)  // A real controller hangs up here.
-    }
-  }
+  while not calls.is_empty() and tasks.sleep(1s) is :woke { hang_up(edit calls, refresh(api)) }
 
   print_links()
 }
