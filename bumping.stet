@@ -2,7 +2,7 @@
 
 must only panic explicitly
 
-import ./ledger { Amount, Call, CallId, Ledger, Priority }
+import ./ledger { Amount, Call, CallId, Ledger, Priority, load }
 import ./links { Links }
 import ./outcomes { Bump, Drop }
 
@@ -12,12 +12,119 @@ data Rival { id: CallId, call: Call }
 // Adds a call that would fit with every call of lower priority gone, and returns the drops of those
 // that it bumps. All that are in its way are taken out, and then put back in turn if they fit.
 pub fn make_way(edit ledger: Ledger, links: Links, id: CallId, call: Call) -> List<Drop> {
+  proved require not ledger.calls.has(id)
+  proved require every link in call.path {
+    ledger.reserved_from(link, call.request.priority) + call.share(link) <= links.capacity(link)
+  }
+
+  claim ledger.calls.get(id) == call
+  claim every other: CallId {
+    other == id
+      or ledger.calls.get(other)
+        == if result.any(drop => drop.id == other) { none } else { (old ledger).calls.get(other) }
+  }
+
+  claim every link: Text {
+    ledger.reserved(link)
+      <= if call.path.has(link) { links.capacity(link) } else { (old ledger).reserved(link) }
+  }
+
+  claim result.all_distinct(drop => drop.id)
+  claim every drop in result {
+    (old ledger).calls.get(drop.id) is some(lost)
+      and lost.request == drop.request
+      and is_fair_bump(drop, lost, id, call, ledger, links)
+  }
+
   crossed = Set.of(call.path)
   rivals = take_rivals(edit ledger, call.request.priority, crossed)
+  prove every link in call.path {
+    ledger.reserved(link) == ledger.reserved_from(link, call.request.priority)
+  }
+
   ledger.add(id, call)
+  bumped = put_back(edit ledger, links, rivals, crossed)
+
+  // The link is only named now, since a call that was put back later may have filled an earlier
+  // one.
+  bumped.map(rival => {
+    link = first_full_link(ledger, links, rival.call, crossed) else never
+    cause = Bump { id, request: call.request, link }
+    Drop { id: rival.id, request: rival.call.request, cause: :bumped(cause) }
+  })
+}
+
+// Adds each rival in turn, if it fits on those of its links that are among `crossed`. Returns the
+// rest.
+fn put_back(edit ledger: Ledger, links: Links, rivals: [Rival], crossed: Set<Text>) -> List<Rival> {
+  proved require rivals.all_distinct(rival => rival.id)
+  proved require every rival in rivals {
+    not ledger.calls.has(rival.id) and is_countable(rival.call)
+  }
+
+  proved require every link: Text {
+    if crossed.has(link) {
+      ledger.reserved(link) <= links.capacity(link)
+    } else {
+      ledger.reserved(link) + rivals.sum(rival => rival.call.share(link)) <= Int.max_value()
+    }
+  }
+
+  claim result.all_distinct(lost => lost.id)
+  claim every lost in result { rivals.has(lost) and not ledger.calls.has(lost.id) }
+  claim every id, call in (old ledger).calls { ledger.calls.get(id) == call }
+  claim every id, call in ledger.calls {
+    (old ledger).calls.has(id) or rivals.has(Rival { id, call })
+  }
+
+  claim every rival in rivals {
+    ledger.calls.get(rival.id) == rival.call or result.has(rival)
+  }
+
+  claim every link: Text {
+    ledger.reserved(link)
+      <= if crossed.has(link) {
+        links.capacity(link)
+      } else {
+        (old ledger).reserved(link) + rivals.sum(rival => rival.call.share(link))
+      }
+  }
+
+  claim every lost in result {
+    any link in lost.call.path {
+      crossed.has(link) and lacks_room(link, lost.call, ledger, links)
+    }
+  }
 
   var bumped = List<Rival>()
-  for rival in rivals {
+  for at, rival in rivals {
+    invariant every later in rivals[at..] { not ledger.calls.has(later.id) }
+    invariant every lost in bumped { rivals[..at].has(lost) and not ledger.calls.has(lost.id) }
+    invariant bumped.all_distinct(lost => lost.id)
+    invariant every id, call in (old ledger).calls { ledger.calls.get(id) == call }
+    invariant every id, call in ledger.calls {
+      (old ledger).calls.has(id) or rivals[..at].has(Rival { id, call })
+    }
+
+    invariant every earlier in rivals[..at] {
+      ledger.calls.get(earlier.id) == earlier.call or bumped.has(earlier)
+    }
+
+    invariant every link: Text {
+      ledger.reserved(link)
+        <= if crossed.has(link) {
+          links.capacity(link)
+        } else {
+          (old ledger).reserved(link) + rivals[..at].sum(earlier => earlier.call.share(link))
+        }
+    }
+
+    invariant every lost in bumped {
+      any link in lost.call.path {
+        crossed.has(link) and lacks_room(link, lost.call, ledger, links)
+      }
+    }
+
     if first_full_link(ledger, links, rival.call, crossed) is none {
       ledger.add(rival.id, rival.call)
     } else {
@@ -25,25 +132,88 @@ pub fn make_way(edit ledger: Ledger, links: Links, id: CallId, call: Call) -> Li
     }
   }
 
-  // The link is only named now, since a call that was put back later may have filled an earlier
-  // one.
-  bumped.map(rival => {
-    link = first_full_link(ledger, links, rival.call, crossed) else panic("links only got fuller")
-    cause = Bump { id, request: call.request, link }
-    Drop { id: rival.id, request: rival.call.request, cause: :bumped(cause) }
-  })
+  bumped
 }
 
 // Removes the calls below `priority` that cross any of these links. Returns them from the highest
 // priority to the lowest, and within a priority from the first admitted to the last.
 fn take_rivals(edit ledger: Ledger, priority: Priority, crossed: Set<Text>) -> List<Rival> {
+  claim result.all_distinct(rival => rival.id)
+  claim every rival in result {
+    (old ledger).calls.get(rival.id) == rival.call
+      and rival.call.request.priority.is_below(priority)
+      and not ledger.calls.has(rival.id)
+      and is_countable(rival.call)
+  }
+
+  claim every id, call in ledger.calls { (old ledger).calls.get(id) == call }
+  claim every id, _ in (old ledger).calls {
+    ledger.calls.has(id) or result.any(rival => rival.id == id)
+  }
+
+  claim every _, call in ledger.calls {
+    if call.request.priority.is_below(priority) {
+      every hop in call.path { not crossed.has(hop) }
+    }
+  }
+
+  claim every link: Text {
+    ledger.reserved(link) + result.sum(rival => rival.call.share(link))
+      == (old ledger).reserved(link)
+  }
+
+  claim every link: Text {
+    ledger.reserved_from(link, priority) == (old ledger).reserved_from(link, priority)
+  }
+
   var rivals = ledger.calls.filter_map((id, call) => {
     is_rival = call.request.priority.is_below(priority) and call.path.any(hop => crossed.has(hop))
     if is_rival { Rival { id, call } } else { none }
   })
 
+  prove rivals.all_distinct(rival => rival.id)
+  prove every rival in rivals {
+    ledger.calls.get(rival.id) == rival.call and rival.call.request.priority.is_below(priority)
+  }
+
+  prove every id, call in ledger.calls {
+    if call.request.priority.is_below(priority) and any hop in call.path { crossed.has(hop) } {
+      any rival in rivals { rival.id == id }
+    }
+  }
+
   rivals.sort_with(goes_before)
-  ledger.remove_all(rivals.map(rival => rival.id))
+  prove rivals.all_distinct(rival => rival.id)
+  prove every rival in rivals {
+    ledger.calls.get(rival.id) == rival.call and rival.call.request.priority.is_below(priority)
+  }
+
+  prove every id, call in ledger.calls {
+    if call.request.priority.is_below(priority) and any hop in call.path { crossed.has(hop) } {
+      any rival in rivals { rival.id == id }
+    }
+  }
+
+  for at, rival in rivals {
+    invariant every id: CallId {
+      ledger.calls.get(id)
+        == if rivals[..at].any(gone => gone.id == id) { none } else { (old ledger).calls.get(id) }
+    }
+
+    invariant every link: Text {
+      ledger.reserved(link) + rivals[..at].sum(gone => gone.call.share(link))
+        == (old ledger).reserved(link)
+    }
+
+    invariant every link: Text {
+      ledger.reserved_from(link, priority) == (old ledger).reserved_from(link, priority)
+    }
+
+    prove every gone in rivals[..at] { gone.id != rival.id }
+    prove ledger.calls.get(rival.id) == rival.call
+    _ = ledger.remove(rival.id)
+  }
+
   rivals
 }
 
@@ -54,11 +224,52 @@ fn goes_before(a: Rival, b: Rival) -> Bool {
 
 // Returns the first link of the call's path that's among `crossed`, and has no room to add it.
 fn first_full_link(ledger: Ledger, links: Links, call: Call, crossed: Set<Text>) -> Text? {
+  proved require is_countable(call)
+  claim result
+    == call.path.first_where(link => crossed.has(link) and lacks_room(link, call, ledger, links))
+
   // A path may cross a link twice.
   var needs = Map<Text, Amount>()
-  for hop in call.path { needs.get_or_insert(hop, 0) += call.request.kbps }
+  for at, hop in call.path {
+    invariant every link: Text {
+      (needs.get(link) else 0) == load(call.path[..at], call.request.kbps, link)
+    }
+
+    invariant every link in call.path[..at] { needs.has(link) }
+
+    needs.get_or_insert(hop, 0) += call.request.kbps
+  }
 
   call.path.first_where(
     hop => crossed.has(hop) and links.capacity(hop) - ledger.reserved(hop) < needs[hop]
   )
+}
+
+// Whether `drop` says that `lost` made way for `winner`, which outranks it, and names the first
+// link of its path that both cross and that has no room to put it back.
+pub spec fn is_fair_bump(
+  drop: Drop,
+  lost: Call,
+  winner_id: CallId,
+  winner: Call,
+  ledger: Ledger,
+  links: Links,
+) -> Bool {
+  drop.cause is :bumped(bump)
+    and bump.id == winner_id
+    and bump.request == winner.request
+    and Int(lost.request.priority) < Int(winner.request.priority)
+    and lost.path.first_where(
+      link => winner.path.has(link) and lacks_room(link, lost, ledger, links)
+    ) == bump.link
+}
+
+// Whether adding the call would take the link past its capacity.
+pub spec fn lacks_room(link: Text, call: Call, ledger: Ledger, links: Links) -> Bool {
+  ledger.reserved(link) + call.share(link) > links.capacity(link)
+}
+
+// Whether the call's share of each link fits in an Int, as it does if the call has ever been held.
+spec fn is_countable(call: Call) -> Bool {
+  every link: Text { call.share(link) <= Int.max_value() }
 }

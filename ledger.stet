@@ -35,6 +35,11 @@ pub spec fn Call.share_at(self, link: Text, priority: Priority) -> Int {
   if @request.priority == priority { @share(link) } else { 0 }
 }
 
+// The call's share of a link, if it has this priority or a higher one.
+pub spec fn Call.share_from(self, link: Text, lowest: Priority) -> Int {
+  if Int(@request.priority) >= Int(lowest) { @share(link) } else { 0 }
+}
+
 // How much of a link the calls of each priority have reserved.
 pub data ByPriority { low: Amount = 0, normal: Amount = 0, high: Amount = 0, emergency: Amount = 0 }
 
@@ -47,6 +52,14 @@ pub fn ByPriority.of(self, priority: Priority) -> edit Amount {
   }
 }
 
+// What the calls of this priority and above have reserved.
+spec fn ByPriority.sum_from(self, lowest: Priority) -> Int {
+  (if lowest == :low { @low } else { 0 })
+    + (if Int(lowest) <= 1 { @normal } else { 0 })
+    + (if Int(lowest) <= 2 { @high } else { 0 })
+    + @emergency
+}
+
 pub type Ledger {
   pub readonly calls: Map<CallId, Call> = Map(),
   totals: Map<Text, ByPriority> = Map(),
@@ -54,15 +67,18 @@ pub type Ledger {
   // A link's total is what the calls that cross it need, so no call holds just a part of its path,
   // and nothing is held for a call that's gone.
   claim every link: Text {
-    @reserved(link) == @calls.values().sum(call => call.share(link))
+    total_on(@totals, link).sum_from(:low) == @calls.values().sum(call => call.share(link))
   }
 
   // So is each priority's part of it.
   claim every link: Text {
     every priority: Priority {
-      @by_priority(link).of(priority) == @calls.values().sum(call => call.share_at(link, priority))
+      total_on(@totals, link).of(priority)
+        == @calls.values().sum(call => call.share_at(link, priority))
     }
   }
+
+  claim every link: Text { total_on(@totals, link).sum_from(:low) <= Int.max_value() }
 
 pub fn Ledger.new() -> Ledger {
   claim result.calls.is_empty()
@@ -72,10 +88,16 @@ pub fn Ledger.new() -> Ledger {
 
 pub fn Ledger.by_priority(self, link: Str) -> ByPriority { @totals.get(link) else ByPriority {} }
 
-pub fn Ledger.reserved(self, link: Str) -> Amount { @reserved_from(link, :low) }
+pub fn Ledger.reserved(self, link: Str) -> Amount {
+  claim result == @calls.values().sum(call => call.share(link))
+
+  @reserved_from(link, :low)
+}
 
 // What the calls of this priority and above have reserved.
 pub fn Ledger.reserved_from(self, link: Str, lowest: Priority) -> Amount {
+  claim result == @calls.values().sum(call => call.share_from(link, lowest))
+
   total = @by_priority(link)
   match lowest {
     :low => total.low + total.normal + total.high + total.emergency
@@ -95,9 +117,27 @@ pub fn Ledger.add(edit self, id: CallId, take call: Call) {
     @reserved(link) == (old self).reserved(link) + (old call).share(link)
   }
 
+  claim identical(
+    @calls.entry_list(),
+    (old @calls).entry_list() + [MapEntry { key: id, value: old call }],
+  )
+
   for at, hop in call.path {
     invariant every link: Text {
-      @reserved(link) == (old self).reserved(link) + load(call.path[..at], call.request.kbps, link)
+      every priority: Priority {
+        total_on(@totals, link).of(priority)
+          == (old self).by_priority(link).of(priority)
+            + if priority == call.request.priority {
+              load(call.path[..at], call.request.kbps, link)
+            } else {
+              0
+            }
+      }
+    }
+
+    invariant every link: Text {
+      total_on(@totals, link).sum_from(:low)
+        == (old self).reserved(link) + load(call.path[..at], call.request.kbps, link)
     }
 
     @totals.get_or_insert(hop, ByPriority {}).of(call.request.priority) += call.request.kbps
@@ -129,16 +169,47 @@ pub fn Ledger.remove(edit self, id: CallId) -> Call? {
     identical(self, old self)
   }
 
+  claim if result is some(call) {
+    every link: Text {
+      every lowest: Priority {
+        @reserved_from(link, lowest)
+          == (old self).reserved_from(link, lowest) - call.share_from(link, lowest)
+      }
+    }
+  }
+
   call = try @calls.swap_remove(id)
   for at, hop in call.path {
     invariant every link: Text {
-      @reserved(link)
+      every priority: Priority {
+        total_on(@totals, link).of(priority)
+          == @calls.values().sum(other => other.share_at(link, priority))
+            + if priority == call.request.priority {
+              load(call.path[at..], call.request.kbps, link)
+            } else {
+              0
+            }
+      }
+    }
+
+    invariant every link: Text {
+      total_on(@totals, link).sum_from(:low)
         == @calls.values().sum(other => other.share(link))
           + load(call.path[at..], call.request.kbps, link)
     }
 
+    invariant every link: Text { total_on(@totals, link).sum_from(:low) <= Int.max_value() }
+
+    prove load(call.path[at..], call.request.kbps, hop) >= call.request.kbps
+    prove @calls.values().sum(other => other.share_at(hop, call.request.priority)) >= 0
+    prove total_on(@totals, hop).of(call.request.priority) >= call.request.kbps
     @totals[hop].of(call.request.priority) -= call.request.kbps
   }
 
   call
+}
+
+// Like `Ledger.by_priority`, for use where the ledger's claims aren't yet known to hold.
+spec fn total_on(totals: Map<Text, ByPriority>, link: Text) -> ByPriority {
+  totals.get(link) else ByPriority {}
 }

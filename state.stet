@@ -79,8 +79,9 @@ pub port type State {
     }
   }
 
-  // A drop names the first link of the call's path that's down.
-  claim every method except [take_drops, lose_service] {
+  // A drop names the first link of the call's path that's down. `admit` has its own claims for
+  // this, since it can also bump.
+  claim every method except [take_drops, lose_service, admit] {
     every drop in @drops[(old @drops).size..] {
       (old @ledger).calls.get(drop.id) is some(call) and @is_first_down(drop.cause, call.path)
     }
@@ -124,11 +125,12 @@ internal fn State.admit(edit self, request: Request, path: [Report], asked_at: T
     }
   }
 
-  // Nor is one turned away that fits by those words, unless other news of its links overlapped
-  // them.
+  // Nor is one turned away that fits by those words with the calls of lower priority gone, unless
+  // other news of its links overlapped them.
   claim succeeds or any report in path {
     not report.is_up
-      or (old @ledger).reserved(report.name) + load(names, request.kbps, report.name)
+      or (old @ledger).reserved_from(report.name, request.priority)
+          + load(names, request.kbps, report.name)
         > report.capacity
       or not (old @links).is_quiet_since(report.name, asked_at)
   }
@@ -138,7 +140,7 @@ internal fn State.admit(edit self, request: Request, path: [Report], asked_at: T
   // A call is only refused for a real obstacle, and then it holds nothing.
   claim if fails Refusal(refusal) {
     refusal.request == request
-      and @is_first_obstacle(refusal.reason, names, request.kbps)
+      and @is_first_obstacle(refusal.reason, names, request.kbps, request.priority)
       and @refusals == old @refusals + [refusal]
   }
 
@@ -148,7 +150,27 @@ internal fn State.admit(edit self, request: Request, path: [Report], asked_at: T
 
   claim if succeeds { @refusals == old @refusals }
 
-  claim @drops_only_for(path, old @ledger)
+  // A refused call bumps nobody, though its answer may show that a link is down.
+  claim if fails {
+    @drops_only_for(path, old @ledger) and every drop in @drops[(old @drops).size..] {
+      (old @ledger).calls.get(drop.id) is some(call) and @is_first_down(drop.cause, call.path)
+    }
+  }
+
+  // An admitted one only ends calls of lower priority, for which one of its links has no room.
+  claim if succeeds {
+    every drop in @drops[(old @drops).size..] {
+      (old @ledger).calls.get(drop.id) is some(lost)
+        and bumping.is_fair_bump(drop, lost, result, @ledger.calls[result], @ledger, @links)
+    }
+  }
+
+  // One that fits ends none.
+  claim if succeeds and every link in names {
+    (old @ledger).reserved(link) + load(names, request.kbps, link) <= @links.capacity(link)
+  } {
+    @drops == old @drops
+  }
 
   @hear(path, asked_at)
   call = Call { request, path: path.map(report => report.name) }
@@ -307,6 +329,10 @@ fn State.hear(edit self, reports: [Report], asked_at: Tick) {
   claim @now == old @now + 1 and @refusals == old @refusals
   claim every id, call in @ledger.calls { (old @ledger).calls.get(id) == call }
   claim @drops_only_for(reports, old @ledger)
+  claim if reports.all(report => report.is_up) {
+    identical(@ledger, old @ledger) and @drops == old @drops
+  }
+
   claim @has_heard(reports, asked_at, old self) and @links.differs_only_on(old @links, reports)
 
   has_link_failed = reports.any(report => not report.is_up and @links.is_up(report.name))
@@ -363,16 +389,16 @@ fn State.headroom(self, link: Str, counting_from: Priority = :low) -> Int {
 // below `counting_from` were gone.
 fn State.find_obstacle(self, path: [Text], kbps: Kbps, counting_from: Priority) -> Reason? {
   claim if result is some(reason) {
-    @is_first_obstacle(reason, path, kbps)
+    @is_first_obstacle(reason, path, kbps, counting_from)
   } else {
-    @can_carry(path, kbps)
+    @can_carry(path, kbps, counting_from)
   }
 
   // What the call would use of each link so far, since a path may cross one twice.
   var planned = Map<Text, Amount>()
   for at, hop in path {
     invariant every link: Text { (planned.get(link) else 0) == load(path[..at], kbps, link) }
-    invariant @can_carry(path[..at], kbps)
+    invariant @can_carry(path[..at], kbps, counting_from)
 
     if not @links.is_up(hop) { return :link_down(hop) }
     edit used = planned.get_or_insert(hop, 0)
@@ -421,24 +447,34 @@ spec fn State.is_first_down(self, cause: Cause, path: [Text]) -> Bool {
   }
 }
 
-// Whether every link of the path is up, and would be within its capacity with the call on it.
-spec fn State.can_carry(self, path: [Text], kbps: Int) -> Bool {
+// Whether every link of the path is up, and would be within its capacity with the call on it and
+// the calls below `lowest` gone.
+spec fn State.can_carry(self, path: [Text], kbps: Int, lowest: Priority) -> Bool {
   every link in path {
-    @links.is_up(link) and @ledger.reserved(link) + load(path, kbps, link) <= @links.capacity(link)
+    @links.is_up(link)
+      and @ledger.reserved_from(link, lowest) + load(path, kbps, link) <= @links.capacity(link)
   }
 }
 
 // Whether the call could get as far as some link of its path, and `reason` says why it can't cross
-// that one.
-spec fn State.is_first_obstacle(self, reason: Reason, path: [Text], kbps: Int) -> Bool {
+// that one, even with the calls below `lowest` gone.
+spec fn State.is_first_obstacle(
+  self,
+  reason: Reason,
+  path: [Text],
+  kbps: Int,
+  lowest: Priority,
+) -> Bool {
   any at in 0..path.size {
-    @can_carry(path[..at], kbps) and match reason {
+    @can_carry(path[..at], kbps, lowest) and match reason {
       :no_path | :service_failed(_) => false
       :link_down(link) => link == path[at] and not @links.is_up(link)
       :no_room(Shortage { link, headroom }) => link == path[at]
         and headroom < kbps
         and headroom
-          == @links.capacity(link) - @ledger.reserved(link) - load(path[..at], kbps, link)
+          == @links.capacity(link)
+            - @ledger.reserved_from(link, lowest)
+            - load(path[..at], kbps, link)
     }
   }
 }
