@@ -29,6 +29,12 @@ pub fn make_way(edit ledger: Ledger, links: Links, id: CallId, call: Call) -> Li
       <= if call.path.has(link) { links.capacity(link) } else { (old ledger).reserved(link) }
   }
 
+  claim every drop in result {
+    (old ledger).calls.get(drop.id) is some(lost) and any link in lost.path {
+      call.path.has(link) and is_crowded_out(link, drop.id, lost, ledger, links)
+    }
+  }
+
   claim result.all_distinct(drop => drop.id)
   claim every drop in result {
     (old ledger).calls.get(drop.id) is some(lost)
@@ -43,7 +49,19 @@ pub fn make_way(edit ledger: Ledger, links: Links, id: CallId, call: Call) -> Li
   }
 
   ledger.add(id, call)
+  prove every link: Text { crossed.has(link) or call.share(link) == 0 }
+  prove every link: Text {
+    crossed.has(link)
+      or ledger.reserved(link) + rivals.sum(rival => rival.call.share(link))
+        == (old ledger).reserved(link)
+  }
+
   bumped = put_back(edit ledger, links, rivals, crossed)
+  prove every other: CallId {
+    other == id
+      or ledger.calls.get(other)
+        == if bumped.any(lost => lost.id == other) { none } else { (old ledger).calls.get(other) }
+  }
 
   // The link is only named now, since a call that was put back later may have filled an earlier
   // one.
@@ -67,6 +85,19 @@ fn put_back(edit ledger: Ledger, links: Links, rivals: [Rival], crossed: Set<Tex
       ledger.reserved(link) <= links.capacity(link)
     } else {
       ledger.reserved(link) + rivals.sum(rival => rival.call.share(link)) <= Int.max_value()
+    }
+  }
+
+  proved require is_in_order(rivals)
+  proved require every id, call in ledger.calls {
+    if any link in call.path { crossed.has(link) } {
+      every rival in rivals { outranks(id, call, rival.id, rival.call) }
+    }
+  }
+
+  claim every lost in result {
+    any link in lost.call.path {
+      crossed.has(link) and is_crowded_out(link, lost.id, lost.call, ledger, links)
     }
   }
 
@@ -125,6 +156,24 @@ fn put_back(edit ledger: Ledger, links: Links, rivals: [Rival], crossed: Set<Tex
       }
     }
 
+    invariant every id, call in ledger.calls {
+      if any link in call.path { crossed.has(link) } {
+        every later in rivals[at..] { outranks(id, call, later.id, later.call) }
+      }
+    }
+
+    invariant every lost in bumped {
+      any link in lost.call.path {
+        crossed.has(link) and is_crowded_out(link, lost.id, lost.call, ledger, links)
+      }
+    }
+
+    prove every link: Text {
+      if crossed.has(link) {
+        reserved_ahead(link, rival.id, rival.call, ledger) == ledger.reserved(link)
+      }
+    }
+
     if first_full_link(ledger, links, rival.call, crossed) is none {
       ledger.add(rival.id, rival.call)
     } else {
@@ -138,7 +187,7 @@ fn put_back(edit ledger: Ledger, links: Links, rivals: [Rival], crossed: Set<Tex
 // Removes the calls below `priority` that cross any of these links. Returns them from the highest
 // priority to the lowest, and within a priority from the first admitted to the last.
 fn take_rivals(edit ledger: Ledger, priority: Priority, crossed: Set<Text>) -> List<Rival> {
-  claim result.all_distinct(rival => rival.id)
+  claim result.all_distinct(rival => rival.id) and is_in_order(result)
   claim every rival in result {
     (old ledger).calls.get(rival.id) == rival.call
       and rival.call.request.priority.is_below(priority)
@@ -272,4 +321,36 @@ pub spec fn lacks_room(link: Text, call: Call, ledger: Ledger, links: Links) -> 
 // Whether the call's share of each link fits in an Int, as it does if the call has ever been held.
 spec fn is_countable(call: Call) -> Bool {
   every link: Text { call.share(link) <= Int.max_value() }
+}
+
+// Whether the first call has the higher priority, or the same one and was admitted earlier.
+spec fn outranks(id: CallId, call: Call, other_id: CallId, other: Call) -> Bool {
+  Int(call.request.priority) > Int(other.request.priority)
+    or (call.request.priority == other.request.priority and Int(id) < Int(other_id))
+}
+
+spec fn is_in_order(rivals: [Rival]) -> Bool {
+  every later in 0..rivals.size {
+    every earlier in 0..later {
+      outranks(rivals[earlier].id, rivals[earlier].call, rivals[later].id, rivals[later].call)
+    }
+  }
+}
+
+// How much of the link is held by calls that outrank this one.
+spec fn reserved_ahead(link: Text, id: CallId, call: Call, ledger: Ledger) -> Int {
+  ledger.calls.entry_list()
+    .sum(held => if outranks(held.key, held.value, id, call) { held.value.share(link) } else { 0 })
+}
+
+// Whether the call wouldn't fit on the link even if it only had to share with those that outrank
+// it.
+pub spec fn is_crowded_out(
+  link: Text,
+  id: CallId,
+  call: Call,
+  ledger: Ledger,
+  links: Links,
+) -> Bool {
+  reserved_ahead(link, id, call, ledger) + call.share(link) > links.capacity(link)
 }

@@ -15,6 +15,8 @@ pub type CallId = distinct Int
 // From the lowest to the highest.
 pub type Priority = low | normal | high | emergency
 
+claim Int(Priority.low) < Int(Priority.normal) < Int(Priority.high) < Int(Priority.emergency)
+
 pub fn Priority.is_below(self, other: Priority) -> Bool { Int(self) < Int(other) }
 
 // `name` is the controller's own label for the call. It's only shown, and needn't be unique.
@@ -52,13 +54,7 @@ pub fn ByPriority.of(self, priority: Priority) -> edit Amount {
   }
 }
 
-// What the calls of this priority and above have reserved.
-spec fn ByPriority.sum_from(self, lowest: Priority) -> Int {
-  (if lowest == :low { @low } else { 0 })
-    + (if Int(lowest) <= 1 { @normal } else { 0 })
-    + (if Int(lowest) <= 2 { @high } else { 0 })
-    + @emergency
-}
+spec fn ByPriority.sum(self) -> Int { @low + @normal + @high + @emergency }
 
 pub type Ledger {
   pub readonly calls: Map<CallId, Call> = Map(),
@@ -67,7 +63,7 @@ pub type Ledger {
   // A link's total is what the calls that cross it need, so no call holds just a part of its path,
   // and nothing is held for a call that's gone.
   claim every link: Text {
-    total_on(@totals, link).sum_from(:low) == @calls.values().sum(call => call.share(link))
+    total_on(@totals, link).sum() == @calls.values().sum(call => call.share(link))
   }
 
   // So is each priority's part of it.
@@ -78,7 +74,7 @@ pub type Ledger {
     }
   }
 
-  claim every link: Text { total_on(@totals, link).sum_from(:low) <= Int.max_value() }
+  claim every link: Text { total_on(@totals, link).sum() <= Int.max_value() }
 
 pub fn Ledger.new() -> Ledger {
   claim result.calls.is_empty()
@@ -136,7 +132,7 @@ pub fn Ledger.add(edit self, id: CallId, take call: Call) {
     }
 
     invariant every link: Text {
-      total_on(@totals, link).sum_from(:low)
+      total_on(@totals, link).sum()
         == (old self).reserved(link) + load(call.path[..at], call.request.kbps, link)
     }
 
@@ -193,12 +189,12 @@ pub fn Ledger.remove(edit self, id: CallId) -> Call? {
     }
 
     invariant every link: Text {
-      total_on(@totals, link).sum_from(:low)
+      total_on(@totals, link).sum()
         == @calls.values().sum(other => other.share(link))
           + load(call.path[at..], call.request.kbps, link)
     }
 
-    invariant every link: Text { total_on(@totals, link).sum_from(:low) <= Int.max_value() }
+    invariant every link: Text { total_on(@totals, link).sum() <= Int.max_value() }
 
     prove load(call.path[at..], call.request.kbps, hop) >= call.request.kbps
     prove @calls.values().sum(other => other.share_at(hop, call.request.priority)) >= 0

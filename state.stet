@@ -165,7 +165,16 @@ internal fn State.admit(edit self, request: Request, path: [Report], asked_at: T
     }
   }
 
-  // One that fits ends none.
+  // No call is bumped to leave room for one of lower priority, or for an equal that came after it.
+  claim if succeeds {
+    every drop in @drops[(old @drops).size..] {
+      (old @ledger).calls.get(drop.id) is some(lost) and any link in lost.path {
+        names.has(link) and bumping.is_crowded_out(link, drop.id, lost, @ledger, @links)
+      }
+    }
+  }
+
+  // A call that fits ends none.
   claim if succeeds and every link in names {
     (old @ledger).reserved(link) + load(names, request.kbps, link) <= @links.capacity(link)
   } {
