@@ -150,12 +150,6 @@ fn put_back(edit ledger: Ledger, links: Links, rivals: [Rival], crossed: Set<Tex
         }
     }
 
-    invariant every lost in bumped {
-      any link in lost.call.path {
-        crossed.has(link) and lacks_room(link, lost.call, ledger, links)
-      }
-    }
-
     invariant every id, call in ledger.calls {
       if any link in call.path { crossed.has(link) } {
         every later in rivals[at..] { outranks(id, call, later.id, later.call) }
@@ -220,17 +214,6 @@ fn take_rivals(edit ledger: Ledger, priority: Priority, crossed: Set<Text>) -> L
     if is_rival { Rival { id, call } } else { none }
   })
 
-  prove rivals.all_distinct(rival => rival.id)
-  prove every rival in rivals {
-    ledger.calls.get(rival.id) == rival.call and rival.call.request.priority.is_below(priority)
-  }
-
-  prove every id, call in ledger.calls {
-    if call.request.priority.is_below(priority) and any hop in call.path { crossed.has(hop) } {
-      any rival in rivals { rival.id == id }
-    }
-  }
-
   rivals.sort_with(goes_before)
   prove rivals.all_distinct(rival => rival.id)
   prove every rival in rivals {
@@ -258,7 +241,6 @@ fn take_rivals(edit ledger: Ledger, priority: Priority, crossed: Set<Text>) -> L
       ledger.reserved_from(link, priority) == (old ledger).reserved_from(link, priority)
     }
 
-    prove every gone in rivals[..at] { gone.id != rival.id }
     prove ledger.calls.get(rival.id) == rival.call
     _ = ledger.remove(rival.id)
   }

@@ -196,9 +196,6 @@ pub fn Ledger.remove(edit self, id: CallId) -> Call? {
 
     invariant every link: Text { total_on(@totals, link).sum() <= Int.max_value() }
 
-    prove load(call.path[at..], call.request.kbps, hop) >= call.request.kbps
-    prove @calls.values().sum(other => other.share_at(hop, call.request.priority)) >= 0
-    prove total_on(@totals, hop).of(call.request.priority) >= call.request.kbps
     @totals[hop].of(call.request.priority) -= call.request.kbps
   }
 

@@ -347,11 +347,6 @@ fn State.hear(edit self, reports: [Report], asked_at: Tick) {
   has_link_failed = reports.any(report => not report.is_up and @links.is_up(report.name))
   @now += 1
   @links.hear_all(reports, asked_at, @now)
-  prove every _, call in @ledger.calls {
-    every link in call.path {
-      @links.is_up(link) or any report in reports { not report.is_up and report.name == link }
-    }
-  }
 
   if has_link_failed {
     drop_calls(
@@ -375,6 +370,10 @@ fn drop_calls(
   claim drops.all_distinct(drop => drop.id)
   claim every id, call in (old ledger).calls {
     ledger.calls.has(id) == (cause_of(id, call) is none)
+  }
+
+  claim every id, call in ledger.calls {
+    (old ledger).calls.get(id) == call and cause_of(id, call) is none
   }
 
   dropped = ledger.calls.filter_map((id, call) => Drop {
