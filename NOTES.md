@@ -1,16 +1,21 @@
 # Notes
 
+## Open questions
+- What should happen when a call asks for more bandwidth than its links have room for? The ticket for changes doesn't say. Taking the room anyway would break rule 2, and bumping for it would break rules 9 and 11. So the change isn't made, even if it's an emergency call's and lower calls hold the room. Rule 10 is taken to be about admissions, since the call itself carries on.
+
 ## Rules that must always hold
 1. A call holds its bandwidth on every link of its path, or on none.
-2. Whatever its priority, no call is squeezed onto a link that lacks room for it, even after the link's capacity was lowered.
-3. Releasing a call gives back exactly what it reserved. Releasing one that's already gone changes nothing.
+2. Whatever its priority, no call is squeezed onto a link that lacks room for it, or grows on one, even after the link's capacity was lowered.
+3. Releasing a call gives back exactly what it has reserved, as last changed. Releasing one that's already gone changes nothing.
 4. Whatever its priority, no call keeps its bandwidth once one of its links is reported down, or the service is found to have stopped answering, and the controller is told of each call that's dropped. A `refresh` that begins after the last usable list of links, and fails all of its attempts, drops every call from before it.
 5. A pending reservation is never forgotten: it's confirmed, released or handed back.
 6. A call that fits is admitted, and an admission has all the attempts that the host gave it, within the time limit below. Operators can see why each refused call was refused, and the first link that lacked room.
 7. The package calls the service that the host names, and nothing else.
 8. No call is dropped for want of an answer if a usable list of links arrived while that answer was awaited.
 9. A call is only bumped for one of higher priority that's admitted in the same step, and only if some link that both cross then lacks room for it. A refused call bumps nobody.
-10. No call is refused for want of room that calls of lower priority hold.
+10. No call is refused admission for want of room that calls of lower priority hold.
+11. A change of bandwidth alters nothing about a call but its bandwidth, and leaves every other call as it was. It never brings back a call that's gone.
+12. A change that isn't made leaves the call as it was.
 
 ## Other rules
 - If a link's capacity is lowered below its use, the calls on it stay, and its headroom is negative until enough of them end. A new call only gets onto it by bumping enough to bring it within its capacity, with the new call on it.
@@ -19,6 +24,10 @@
 - A refusal follows the path a crossing at a time, so its headroom is what the link had left after the call's earlier crossings.
 - The link in a bumped call's drop is judged once the whole step is done, with every call that stays counted, and with all of the bumped call's crossings of it counted together.
 - Calls count as admitted in the order that the service's answers arrive, and a ringing call from when it's reserved.
+- A change to the same amount or less is always made if the call is held, even on a link that stays over its capacity. A change to more needs room for the extra on every crossing, by the capacities that were last reported.
+- A change that lacks room follows the path a crossing at a time, as a refusal does. Its headroom is what the link had left with the call still on it, less the extra for the call's earlier crossings.
+- A change that isn't made is only reported to its caller. It isn't a refused call, so it isn't listed with the refusals.
+- A change says nothing of the service, so it doesn't spare its call from an unanswered `refresh`.
 - A link has one capacity for both directions.
 - A call needs at least 1 kbps. Its name is only a label, so admitting the same request twice reserves twice.
 - A pending call counts as any other: it keeps its bandwidth when a capacity is lowered, it can be dropped or bumped, and it has no time limit. It bumps others as soon as it's reserved, and they stay gone even if it's never answered. A panic in the code that holds it releases it.
