@@ -27,6 +27,7 @@ pub type Drop = outcomes.Drop
 pub type Cause = outcomes.Cause
 pub type Bump = outcomes.Bump
 pub type Gone = outcomes.Gone
+pub type NotChanged = outcomes.NotChanged
 pub type LinkUse = state.LinkUse
 pub type ByPriority = ledger.ByPriority
 
@@ -144,6 +145,15 @@ pub fn Pending.release(take self) uses Network {
   Pending { id, backstop } = take self
   release(id)
   backstop.cancel_cleanup()
+}
+
+// Gives a call `kbps` in place of what it has, on every link of its path, without asking the
+// service. For a call that's ringing, pass its Pending's `id`.
+//
+// It fails, and changes nothing, if the call is gone or a link lacks room for the extra. It never
+// bumps another call.
+pub fn change_bandwidth(call: CallId, kbps: Kbps) fails NotChanged uses Network {
+  Network.change_bandwidth(call, kbps)
 }
 
 // Ends a call, and gives back what it reserved. Returns false, and changes nothing, if it was

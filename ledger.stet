@@ -142,6 +142,15 @@ pub fn Ledger.add(edit self, id: CallId, take call: Call) {
   @calls[id] = call
 }
 
+// Puts `kbps` in place of the call's bandwidth, on each link of its path.
+pub fn Ledger.change_bandwidth(edit self, id: CallId, kbps: Kbps) {
+  proved require @calls.has(id)
+
+  var call = @remove(id) else never
+  call.request.kbps = kbps
+  @add(id, call)
+}
+
 // Removes each of these calls.
 pub fn Ledger.remove_all(edit self, ids: [CallId]) {
   claim every id: CallId {

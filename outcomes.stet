@@ -1,9 +1,11 @@
-// Why a call was refused or dropped, for controllers to match on and for operators to read.
+// Why a call was refused, dropped or not changed, for controllers to match on and for operators to
+// read.
 
 import ./ledger { CallId, Request }
 
 // `headroom` is what the link would have had left for the call, with every call of lower priority
-// gone. It's negative if the link's capacity has been lowered below what the others use.
+// gone. For a change, it's what the link had left for the extra bandwidth, with every call still on
+// it. It's negative if the link's capacity has been lowered below what those calls use.
 pub data Shortage { link: Text, headroom: Int }
 
 // Why the link-status service gave no usable answer. The last two say nothing about the service:
@@ -28,6 +30,10 @@ pub data Drop { id: CallId, request: Request, cause: Cause }
 
 // A pending call couldn't be confirmed, since it no longer had its bandwidth.
 pub data Gone { id: CallId }
+
+// Why a call's bandwidth wasn't changed. `gone` means that it has been released, dropped or bumped.
+// `no_room` is about the first link of its path that couldn't carry the extra bandwidth.
+pub type NotChanged = gone | no_room(Shortage)
 
 pub Trouble is Shown {
   fn text(self) -> Text {
@@ -71,6 +77,15 @@ pub Drop is Shown {
 
 pub Gone is Shown {
   fn text(self) -> Text { "the call lost its bandwidth before it was confirmed" }
+}
+
+pub NotChanged is Shown {
+  fn text(self) -> Text {
+    match self {
+      :gone => "the call is gone"
+      :no_room(shortage) => "{Reason.no_room(shortage)}"
+    }
+  }
 }
 
 fn describe(request: Request) -> Text {

@@ -8,7 +8,7 @@ must only panic explicitly
 import ./bumping
 import ./ledger { Call, CallId, Kbps, Ledger, Request, load }
 import ./links { Links, Report, Tick }
-import ./outcomes { Cause, Drop, Reason, Refusal, Shortage, Trouble }
+import ./outcomes { Cause, Drop, NotChanged, Reason, Refusal, Shortage, Trouble }
 
 // LinkUse mentions these.
 pub type Priority = ledger.Priority
@@ -205,6 +205,21 @@ internal fn State.refuse(edit self, take refusal: Refusal) {
   claim @refusals == old @refusals + [old refusal]
 
   @refusals.push(refusal)
+}
+
+// Gives the call `kbps` in place of what it has, if its links have room for any extra. It bumps
+// nobody.
+internal fn State.change_bandwidth(edit self, id: CallId, kbps: Kbps) fails NotChanged {
+  call = @ledger.calls.get(id) else fail :gone
+
+  // Asking for no more is always allowed, even on a link that's over its capacity.
+  extra = kbps - call.request.kbps
+  if extra > 0 and @find_obstacle(call.path, extra, counting_from: :low) is some(reason) {
+    :no_room(shortage) = reason else never  // No call holds a link that's down.
+    fail :no_room(shortage)
+  }
+
+  @ledger.change_bandwidth(id, kbps)
 }
 
 // Gives back what the call reserved. Returns false, and changes nothing, if it's already gone.
