@@ -13,6 +13,7 @@ type Route = List<Link> where it.size <= 4
 type Step =
   | admit(Route, Small, Priority)
   | ring_and_give_up(Route, Small, Priority)
+  | change(Small, Small)
   | release(Small)
   | set_capacity(Link, Small)
   | set_up(Link, Bool)
@@ -42,6 +43,7 @@ fn use_of(link: Link, calls: [ModelCall]) -> Int {
 
 type Model {
   capacities: List<Int> = [10, 10, 10],
+  reported_capacities: List<Int> = [0, 0, 0],
   are_up: List<Bool> = [true, true, true],
   is_answering: Bool = true,
   calls: List<ModelCall> = [],
@@ -65,6 +67,7 @@ fn Model.drop_where(edit self, cause_of: fn(ModelCall) -> Text?) {
 }
 
 fn Model.learn_of(edit self, links: [Link]) {
+  for link in links { @reported_capacities[Int(link)] = @capacities[Int(link)] }
   down = links.filter(link => not @are_up[Int(link)])
   @drop_where(
     call => call.route.first_where(hop => down.has(hop)).map(hop => "link {hop.name} is down")
@@ -117,6 +120,31 @@ fn Model.lacks_room(self, call: ModelCall, new: ModelCall, staying: [ModelCall])
   )
 }
 
+// Changes a call's bandwidth, or returns why that can't be done.
+fn Model.change(edit self, id: CallId, kbps: Int) -> Text? {
+  place = @calls.find_where(call => call.id == id) else return "the call is gone"
+  call = @calls[place]
+  extra = kbps - call.kbps
+  for at, link in call.route {
+    used = @reserved(link) + extra * call.route[..at].count(hop => hop == link)
+    left = @reported_capacities[Int(link)] - used
+    if extra > 0 and left < extra { return "link {link.name} has {left} kbps of headroom" }
+  }
+
+  @calls[place].kbps = kbps
+  none
+}
+
+fn change(edit model: Model, id: CallId, kbps: Int) {
+  expected = model.change(id, kbps)
+  bandwidth.change_bandwidth(id, kbps) catch why {
+    expect expected == "{why}"
+    return
+  }
+
+  expect expected is none
+}
+
 fn place(edit model: Model, route: [Link], kbps: Int, priority: Priority, is_answered: Bool) {
   grants.Site.set_path("x", "y", route.map(link => "{link.name}"))
   expected = model.ask(route, kbps, priority)
@@ -144,6 +172,9 @@ fn take_step(edit model: Model, step: Step) {
     :admit(route, size, priority) => place(edit model, route, size + 1, priority, is_answered: true)
     :ring_and_give_up(route, size, priority) =>
       place(edit model, route, size + 1, priority, is_answered: false)
+    :change(age, size) => if model.every_id.reversed().get(age) is some(id) {
+      change(edit model, id, size + 1)
+    }
     :release(age) => if model.every_id.reversed().get(age) is some(id) {
       expect bandwidth.release(id) == model.calls.any(call => call.id == id)
       model.calls.retain(call => call.id != id)
@@ -212,6 +243,7 @@ test "the package agrees with the list about who is bumped from crowded links" (
   for _ in 0..40 {
     route = List.filled_by(1 + rng.below(3), _ => Link.all[rng.below(3)])
     steps.push(:admit(route, rng.below(5), Priority.all[rng.below(4)]))
+    if rng.below(2) == 0 { steps.push(:change(rng.below(7), rng.below(7))) }
     if rng.below(3) == 0 { steps.push(:release(rng.below(7))) }
     if rng.below(9) == 0 {
       steps.push(:set_capacity(Link.all[rng.below(3)], 3 + rng.below(4)))

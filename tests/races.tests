@@ -58,6 +58,34 @@ test "however callers race for a full link, the highest two end up with it" {
   expect lows.all(id => drops.any(drop => drop.id == id and drop.cause is :bumped(_)))
 }
 
+fn try_change(id: CallId, kbps: Int) -> Bool {
+  bandwidth.change_bandwidth(id, kbps) catch _ { return false }
+  true
+}
+
+test "of the cores whose calls grow into the last room at once, only one gets it" {
+  set_up_campus()
+  ids = [bandwidth.admit(request(0)), bandwidth.admit(request(1))]
+  made = simulate(only: [], () => cores.map(ids, id => try_change(id, 150)))
+  expect made.count(is_made => is_made) == 1 and ids.all(bandwidth.holds)
+  expect bandwidth.usage().all(link => link.reserved == 250)
+}
+
+test "a change that races with an admission and a release leaves nothing behind" {
+  set_up_campus()
+  first = bandwidth.admit(request(0))
+  (_, second, is_freed) = simulate(
+    only: [],
+    () => tasks.all(
+      () => try_change(first, 200),
+      () => try_call(1),
+      () => bandwidth.release(first),
+    ),
+  )
+
+  expect is_freed and not bandwidth.holds(first) and has_exactly(if second is none { 0 } else { 1 })
+}
+
 test "of the cores that release one call at once, only one frees it" {
   set_up_campus()
   id = bandwidth.admit(request(0))
@@ -154,6 +182,20 @@ test "a call bumps those that are held when its answer arrives" {
   expect drops[0].cause is :bumped(bump) and urgent == bump.id and bump.link == "narrow"
 }
 
+test "an admission counts a change that was made while its answer was awaited" {
+  set_up_campus()
+  first = bandwidth.admit(request(0))
+  (second, is_made) = tasks.all(
+    () => with grants.Site = SlowAnswers {} { try_call(1) },
+    () => {
+      _ = tasks.sleep(500ms)
+      try_change(first, 200)
+    },
+  )
+
+  expect is_made and second is none and has_exactly(2)
+}
+
 // Calls `overtake` while a refresh waits for its answer, and returns what each of them did.
 fn during_slow_refresh<T: Owned>(overtake: fn() -> T) -> (List<Drop>, T) {
   tasks.all(
@@ -201,4 +243,13 @@ test "an unanswered refresh spares the call that was admitted while it waited" {
 
   expect drops.map(drop => drop.id) == [earlier]
   expect later is some(call) and bandwidth.holds(call) and has_exactly(1)
+}
+
+test "an unanswered refresh doesn't spare a call that was changed while it waited" {
+  set_up_campus()
+  id = bandwidth.admit(request(0))
+  grants.Site.fail_after(0, :hang_up)
+  (drops, is_made) = during_slow_refresh(() => try_change(id, 64))
+  expect is_made and drops.map(drop => (drop.id, drop.request.kbps)) == [(id, 64)]
+  expect has_exactly(0)
 }
