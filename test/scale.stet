@@ -107,8 +107,29 @@ fn bump_half_of_a_crowd() {
   }
 }
 
+// Goes round `held` calls, doubling the bandwidth of each and halving it again.
+fn change_calls_among(held: Int) {
+  with bandwidth.Network = bandwidth.new_network(), grants.Site = Campus {} {
+    ids = List.filled_by(held, n => bandwidth.admit(call_from(1 + n % 10, 1, :normal)))
+    check_time(
+      "200,000 changes with {held} calls held",
+      5s,
+      () => for n in 0..100_000 {
+        bandwidth.change_bandwidth(ids[n % held], 2)
+        bandwidth.change_bandwidth(ids[n % held], 1)
+      },
+    )
+
+    check("reserved after the changes", total_reserved(), held * 2)
+  }
+}
+
 fn main() {
   bump_half_of_a_crowd()
+
+  // A change may not visit the calls that are held, or the second would take minutes.
+  change_calls_among(10)
+  change_calls_among(crowd)
 
   with bandwidth.Network = bandwidth.new_network() {
     var ids = List<CallId>()
@@ -135,7 +156,11 @@ fn main() {
 
     start = Clock.monotonic()
     with grants.Site = Loop { hops } {
-      _ = bandwidth.admit(Request { name: "loop", from: "0", to: "0", kbps: 1 })
+      id = bandwidth.admit(Request { name: "loop", from: "0", to: "0", kbps: 1 })
+      check_time("changing the loop", 30s, () => {
+        bandwidth.change_bandwidth(id, 1)
+        bandwidth.change_bandwidth(id, 2) catch :no_room(_) {}  // The loop has filled its link.
+      })
     }
 
     check("reserved by the loop", total_reserved(), hops)
