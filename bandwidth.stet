@@ -153,6 +153,14 @@ pub fn Pending.release(take self) uses Network {
 // It fails, and changes nothing, if the call is gone or a link lacks room for the extra. It never
 // bumps another call.
 pub fn change_bandwidth(call: CallId, kbps: Kbps) fails NotChanged uses Network {
+  claim never uses Network except [Network.change_bandwidth]
+  claim Network.change_bandwidth.calls.size == 1 and Network.change_bandwidth(call, kbps) called
+  claim if fails NotChanged(why) {
+    Network.change_bandwidth failed why
+  } else {
+    Network.change_bandwidth returned _
+  }
+
   Network.change_bandwidth(call, kbps)
 }
 

@@ -30,7 +30,19 @@ pub spec fn load(path: [Text], kbps: Int, link: Text) -> Int {
   path.sum(hop => if hop == link { kbps } else { 0 })
 }
 
+// The loads of two amounts add up to the load of their sum.
+pub proof fn loads_add_up(path: [Text], kbps: Int, extra: Int) {
+  claim every link: Text {
+    load(path, kbps + extra, link) == load(path, kbps, link) + load(path, extra, link)
+  }
+}
+
 pub spec fn Call.share(self, link: Text) -> Int { load(@path, @request.kbps, link) }
+
+// Whether this is the call `before`, with nothing altered but that it now has `kbps`.
+pub spec fn Call.is_changed_from(self, before: Call, kbps: Kbps) -> Bool {
+  @path == before.path and @request == Request { ..before.request, kbps }
+}
 
 // The call's share of a link, if it has this priority.
 pub spec fn Call.share_at(self, link: Text, priority: Priority) -> Int {
@@ -145,6 +157,17 @@ pub fn Ledger.add(edit self, id: CallId, take call: Call) {
 // Puts `kbps` in place of the call's bandwidth, on each link of its path.
 pub fn Ledger.change_bandwidth(edit self, id: CallId, kbps: Kbps) {
   proved require @calls.has(id)
+  spec before = old @calls[id]
+  proved require every link: Text {
+    @reserved(link) - @calls[id].share(link) + load(@calls[id].path, kbps, link) <= Int.max_value()
+  }
+
+  claim @calls.get(id) is some(call) and call.is_changed_from(before, kbps)
+  claim every other: CallId { other == id or @calls.get(other) == (old @calls).get(other) }
+  claim every link: Text {
+    @reserved(link)
+      == (old self).reserved(link) - before.share(link) + load(before.path, kbps, link)
+  }
 
   var call = @remove(id) else never
   call.request.kbps = kbps

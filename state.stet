@@ -51,8 +51,8 @@ pub port type State {
     every link in call.path { @links.is_up(link) }
   }
 
-  // Unless it's released, a call stays as it is or its controller is told.
-  claim every method except [release] {
+  // Unless it's released or changed, a call stays as it is or its controller is told.
+  claim every method except [release, change_bandwidth] {
     every id, call in old @ledger.calls {
       @ledger.calls.get(id) == call or any drop in @drops { drop.id == id }
     }
@@ -210,10 +210,45 @@ internal fn State.refuse(edit self, take refusal: Refusal) {
 // Gives the call `kbps` in place of what it has, if its links have room for any extra. It bumps
 // nobody.
 internal fn State.change_bandwidth(edit self, id: CallId, kbps: Kbps) fails NotChanged {
+  // A change that's made alters the call's bandwidth, and nothing else about it or any other call.
+  claim if succeeds {
+    (old @ledger).calls.get(id) is some(before)
+      and @ledger.calls.get(id) is some(after)
+      and after.is_changed_from(before, kbps)
+  }
+
+  claim every other: CallId {
+    other == id or @ledger.calls.get(other) == (old @ledger).calls.get(other)
+  }
+
+  claim identical(self, State { ..old self, ledger: @ledger })
+
+  // One that isn't made alters nothing.
+  claim if fails { identical(self, old self) }
+
+  // A call that's held can always keep its amount or lower it, and can have more just if that fits.
+  claim if (old @ledger).calls.get(id) is some(before) {
+    succeeds
+      == (kbps <= before.request.kbps or every link in before.path {
+        (old @ledger).reserved(link) - before.share(link) + load(before.path, kbps, link)
+          <= @links.capacity(link)
+      })
+  }
+
+  // The reason that's given is the real one.
+  claim if fails NotChanged(why) {
+    match why {
+      :gone => not @ledger.calls.has(id)
+      :no_room(shortage) => @ledger.calls.get(id) is some(held)
+        and @is_first_obstacle(:no_room(shortage), held.path, kbps - held.request.kbps, :low)
+    }
+  }
+
   call = @ledger.calls.get(id) else fail :gone
 
   // Asking for no more is always allowed, even on a link that's over its capacity.
   extra = kbps - call.request.kbps
+  proof ledger.loads_add_up(call.path, call.request.kbps, extra)
   if extra > 0 and @find_obstacle(call.path, extra, counting_from: :low) is some(reason) {
     :no_room(shortage) = reason else never  // No call holds a link that's down.
     fail :no_room(shortage)
