@@ -23,3 +23,24 @@ README.md or NOTES.md gives each of these rules, so they aren't counted as bugs.
 
 ### What's called proved
 I made four slips in a copy of service.stet, and `stet prove` passed them all: a good list counted as a bad answer, so did a good path, a 503 was passed on as a 404 and any other status as a 200, and a silent service counted as a cancel and so dropped nothing. The tests fail on the first three, made together, and on the fourth. README.md could be read as calling these proved, and now says that they're only tested. It also said that no call is bumped in favor of a lower one, which reads as ruling out 7 above.
+
+## 2027-01-07, at a2e95a2
+I found no new bug. The code hasn't changed since the review above, so its bug still stands.
+
+I looked where that review didn't, from a separate project that adds the package as README.md says. None of this is committed. These all behaved as documented:
+- **Real cores.** 80 tasks on 4 cores admitted, bumped, changed, released and refreshed against a real HTTP server. Each of the 13,688 admitted calls ended exactly once, no link went over its capacity, and nothing was left reserved.
+- **Ringing calls.** I stopped a loop of `reserve` and `release` 300 times by a CPU limit, and 500 times by a memory limit. Nothing was left reserved. The compiler refused each of five ways to forget a `Pending`.
+- **The controller's own troubles.** No call was dropped when it ran out of file descriptors, when its TLS helper was killed, or when 5,000 admissions hung on `/path` while `/links` worked.
+- **HTTP.** I tried a chunked answer after a 103, an answer with no length, a byte order mark, a doubled body, a 408, a server that closes each connection, and timeouts from 1 µs to `forever`. 528 endpoint names reached the service intact through README.md's grant, including the empty one, each of the first 256 characters, and one of 9,000 bytes.
+- **Size.** Memory stayed at 14 MB over 300,000 rounds of admit, release and refresh. With 100,000 calls held, a `refresh` of 100,000 links takes 42 ms, or 97 ms if it drops 99,000 calls.
+- **The fake service,** from a user's tests: each fault, five callers at once, deadlines, and recovering in the middle of a `refresh`.
+
+### For the owner to decide
+I saw each of these happen, and each could hurt a user. They aren't counted as bugs, since the first five follow from rules in README.md or NOTES.md, and the last two give their own reasons. The worst is first.
+1. **Under `max_rate`, low calls crowd out emergency calls, even on empty links.** With a limit of 20 requests a second and a healthy service, 1,200 calls of 1 kbps arrived at random over 30 s, and 60 were emergencies. 24 of those 60 were refused after 6.3 s, while 624 low calls were admitted. Each refused emergency was overtaken by 11 to 19 low calls that arrived after it. A second run refused 25. The refusal begins "the link-status service didn't answer". README.md gives the 6.3 s, and says that requests "wait their turn". It doesn't say that priority counts for nothing in that wait, or that later callers can go first.
+2. **A `refresh` with a deadline under 6.2 s never notices a silent service.** README.md suggests a deadline, and doesn't say how long it has to be. With the default `Service` and `tasks.limit_waits(5s, …)`, four refreshes in a row failed with `:canceled` against a service that hung, and the call kept its bandwidth. One with no deadline then dropped it.
+3. **Under `max_rate`, one Retry-After shuts out every call.** One low call's `/path` got a 429 with `Retry-After: 3600`, and the service was healthy from then on. An emergency call was then refused at once. A `refresh` with a deadline of 20 s failed at once too, so a call stayed on a link that had gone down. That a `refresh` waits is settled, but the ticket that settled it came before there were emergency calls.
+4. **One short list of links ends calls at once, with no second attempt.** `{"links":[]}`, which a service that has just restarted might send, dropped the call on links `a` and `b` in under a millisecond, as "link a is down". A first page that listed only `a`, with a `next` field, dropped every call that crossed `b`. An empty answer to `/path` goes the other way: the call is admitted and reserves nothing.
+5. **A rejected token ends every call.** Three 401s dropped them in 0.2 s. NOTES.md says that nothing is dropped for want of a token, but that only covers one that the controller couldn't get.
+6. **An admission that finds a link down looks through every call,** as one that bumps does. With 100,000 calls held, 1,000 admissions that each found another link down took 7.7 s, and 2 ms once those links were known to be down. README.md says that a refused admission "only looks at its own path", which isn't so here. It happens once for each link that fails, and the next `refresh` ends it, so I haven't counted it as a second bug.
+7. **If the controller's own TLS helper hangs, the service is blamed.** I suspended that process for 8 s, with an https service that needs a new connection for each request, and a `refresh` dropped the call. NOTES.md says that nothing is dropped for want of TLS. But the HTTP client reports this as a handshake that timed out, so the package can't tell it from a silent service.
