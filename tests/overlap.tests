@@ -100,10 +100,14 @@ test "a list spares nothing from a lost refresh that begins after it" {
 test "of two refreshes that fail, the one that ends first drops the calls" {
   (x, y) = set_up_campus()
   grants.Site.fail_after(0, :server_error)
-  (lost, refused) = tasks.all(lost_refresh, () => starting_at(5s, () => bandwidth.refresh()))
+  start = Clock.monotonic()
+  ((lost, lost_at), (refused, refused_at)) = tasks.all(
+    () => (lost_refresh(), Clock.monotonic() - start),
+    () => starting_at(5s, () => (bandwidth.refresh(), Clock.monotonic() - start)),
+  )
 
-  cause = bandwidth.Cause.service_failed(:bad_answer("status 503"))
-  expect causes(refused) == Map.of_pairs([(x, cause), (y, cause)]) and lost.is_empty()
+  expect causes(lost) == Map.of_pairs([(x, no_answer), (y, no_answer)]) and lost_at == 6.2s
+  expect refused.is_empty() and refused_at == 9.2s
 }
 
 test "an admission during a lost refresh spares only its own call" {

@@ -1,0 +1,89 @@
+// A refresh outlasts a short fault of the service, and still notices one that lasts.
+
+import bandwidth { CallId, Drop, Request, Service }
+import grants
+import sim
+import tasks
+import web
+
+with bandwidth
+
+// Links a and b have 1000 kbps each. Returns a call on each of them.
+fn set_up_campus() -> List<CallId> {
+  sim.set_max_delay(0ms)
+  ["a", "b"].map(link => {
+    grants.Site.set_link(link, 1000)
+    grants.Site.set_path(link, "bo", [link])
+    bandwidth.admit(call_on(link))
+  })
+}
+
+fn call_on(link: Str) -> Request { Request { name: "call", from: link, to: "bo", kbps: 100 } }
+
+// Gives `fault` to each request until `lasts` is over, and passes the rest on to the fake service.
+type Outage {
+  fault: web.SendResult = web.reply(503),
+  lasts: Duration = forever,
+  start: MonotonicTime,
+  asked_at: List<Duration> = [],
+}
+
+fn Outage.age(self) -> Duration { Clock.monotonic() - @start }
+
+Outage is grants.Site {
+  fn send(edit self, service: Str, path: Str, request: web.Request) -> grants.Site.send {
+    @asked_at.push(@age())
+    if @age() < @lasts { :ok(@fault) } else { grants.Site.send(service, path, request) }
+  }
+}
+
+fn are_dropped_for_503(drops: [Drop], ids: [CallId]) -> Bool {
+  cause = bandwidth.Cause.service_failed(:bad_answer("status 503"))
+  drops.size == ids.size
+    and Map.of(drops, drop => (drop.id, drop.cause)) == Map.of(ids, id => (id, cause))
+}
+
+test "a fault of 3 s ends no call" {
+  ids = set_up_campus()
+  fault = each(web.reply(503), :lost(:no_response), web.reply(429, "", [("retry-after", "1")]))
+  var outage = Outage { fault, lasts: 3s, start: Clock.monotonic() }
+  with grants.Site = edit outage { expect bandwidth.refresh().is_empty() }
+  expect outage.asked_at == [0s, 2.1s, 4.2s] and ids.all(bandwidth.holds)
+}
+
+test "a service that stays broken ends the calls, with no wait after the last attempt" {
+  ids = set_up_campus()
+  (settings, took) = each(
+    (Service {}, 4.2s),
+    (Service { timeout: 60s }, 4.2s),
+    (Service { timeout: forever }, 4.2s),
+    (Service { timeout: 300ms }, 800ms),
+    (Service { attempts: 1 }, 0s),
+  )
+
+  var outage = Outage { start: Clock.monotonic() }
+  with grants.Site = edit outage { expect are_dropped_for_503(bandwidth.refresh(settings), ids) }
+  expect outage.age() == took and outage.asked_at.size == settings.attempts
+}
+
+test "a deadline that comes between two attempts cancels the refresh" {
+  ids = set_up_campus()
+  with grants.Site = Outage { start: Clock.monotonic() } {
+    expect tasks.limit_waits(3s, () => bandwidth.refresh()) fails :canceled
+  }
+
+  expect ids.all(bandwidth.holds) and bandwidth.take_drops().is_empty()
+}
+
+test "an admission doesn't wait for a fault to pass" {
+  _ = set_up_campus()
+  var outage = Outage { start: Clock.monotonic() }
+  with grants.Site = edit outage {
+    expect bandwidth.admit(call_on("a")) fails bandwidth.Refusal {
+      reason: :service_failed(:bad_answer("status 503")),
+      ..,
+    }
+  }
+
+  expect outage.asked_at == [0s, 100ms, 200ms] and outage.age() == 200ms
+}
