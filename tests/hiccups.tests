@@ -87,3 +87,55 @@ test "an admission doesn't wait for a fault to pass" {
 
   expect outage.asked_at == [0s, 100ms, 200ms] and outage.age() == 200ms
 }
+
+type Milliseconds = Int where 0 <= it <= 2000
+type ErrorStatus = u16 where 400 <= it <= 599
+type Failure = status(ErrorStatus) | garbage | hang_up | half_answer | timed_out
+
+fn Failure.outcome(self) -> web.SendResult {
+  match self {
+    :status(code) => web.reply(code)
+    :garbage => web.reply(200, "<html>")
+    :hang_up => :lost(:no_response)
+    :half_answer => :truncated(200, :ended_early)
+    :timed_out => :timed_out
+  }
+}
+
+// How each of three requests would fail, and how long that would take.
+type Failures = [(Failure, Milliseconds); 3]
+
+// Fails in these ways until `works_from`, and passes later requests on to the fake service.
+type Restarting { failures: Failures, works_from: MonotonicTime, requests: Size = 0 }
+
+Restarting is grants.Site {
+  fn send(edit self, service: Str, path: Str, request: web.Request) -> grants.Site.send {
+    if Clock.monotonic() >= @works_from { return grants.Site.send(service, path, request) }
+    (failure, lag) = @failures[@requests]
+    @requests += 1
+    if tasks.sleep(1ms * lag) is :woke { :ok(failure.outcome()) } else { :ok(:timed_out) }
+  }
+}
+
+// How many milliseconds before the 4 s are up the service is back.
+type Spare = Int where 0 <= it <= 4000
+
+test "no call is ended if the service works from 4 s on, however it fails until then" (
+  failures: Failures,
+  spare: Spare,
+) {
+  ids = set_up_campus()
+  with grants.Site = Restarting { failures, works_from: Clock.monotonic() + 4s - 1ms * spare } {
+    expect bandwidth.refresh().is_empty() and ids.all(bandwidth.holds)
+  }
+}
+
+test "a deadline of just over 6.2 s is enough to notice a dead service, however it fails" (
+  failures: Failures,
+) {
+  ids = set_up_campus()
+  with grants.Site = Restarting { failures, works_from: Clock.monotonic() + 1h } {
+    drops = tasks.limit_waits(6201ms, () => bandwidth.refresh())
+    expect Set.of(drops.map(drop => drop.id)) == Set.of(ids) and not ids.any(bandwidth.holds)
+  }
+}
