@@ -16,6 +16,7 @@
 10. No call is refused admission for want of room that calls of lower priority hold.
 11. A change of bandwidth alters nothing about a call but its bandwidth, and leaves every other call as it was. It never brings back a call that's gone.
 12. A change that isn't made leaves the call as it was.
+13. With the default settings, and all its attempts allowed, a `refresh` never gives up on a service that works from 4 s after it began. One that stays broken still ends the calls.
 
 ## Other rules
 - If a link's capacity is lowered below its use, the calls on it stay, and its headroom is negative until enough of them end. A new call only gets onto it by bumping enough to bring it within its capacity, with the new call on it.
@@ -34,10 +35,11 @@
 - A failure of the service during an admission refuses that call, and drops no other. But an outage that outlasts the attempts of a `refresh` ends every call on the campus.
 - A link that `/links` no longer lists counts as down, and keeps its last capacity, unless it was reported while that list was awaited. A list says nothing of a link that has never been reported, so a slower answer can still admit a call onto it, until the next `refresh`. A link that's down shows a headroom of 0.
 - If answers overlap in time, or one lists a link twice, the lower capacity counts and "down" beats "up", until a later question is answered. A question dates from its first attempt, so a retry doesn't overrule bad news that arrived since then.
-- An answer is unusable if its status is unexpected, a field is missing, a capacity is negative, or it's over the HTTP client's 16 MiB. It's asked for again as a lost one is, after 100 ms. Its Retry-After is only obeyed if the host's client has `max_rate`.
+- An answer is unusable if its status is unexpected, a field is missing, a capacity is negative, or it's over the HTTP client's 16 MiB. It's asked for again as a lost one is. Its Retry-After is only obeyed if the host's client has `max_rate`.
 - A `refresh` fails and drops nothing if it's canceled, or if one of its requests can't leave the program, as for want of a socket, a token or TLS. It counts as canceled if its deadline comes before its turn under the host's rate limit.
 - An admission's time limit is `attempts` times the sum of `timeout` and the 100 ms pause. Waits for the rate limit and timers that fire late count against it, so once those add up to 100 ms they cut into its last attempts.
-- A grant that allows fewer requests than there are attempts lowers the number of attempts. If it allows none, nothing is dropped.
+- A grant that allows fewer requests than there are attempts lowers the number of attempts. The package only learns that by trying again, so it still waits once after the last request that's allowed. If the grant allows none, nothing is dropped.
+- An attempt's wait for the host's rate limit counts as time that it lasted, when a `refresh` works out how long to wait before the next.
 - A `timeout` that's positive but too short for the service counts as no answer, so a `refresh` with one ends every call.
 - An admission that succeeds while an unanswered `refresh` waits spares its own call and no other, since it says nothing of the other links.
 - Calls that are dropped together are returned in no particular order.

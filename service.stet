@@ -12,6 +12,10 @@ import ./outcomes { Trouble }
 // The wait between two attempts.
 const pause = 100ms
 
+// An attempt of a refresh that fails early is waited out to this length, or to its timeout if
+// that's less. Otherwise a service that's restarting could use up all of the attempts at once.
+const refresh_attempt_length = 2s
+
 pub type Attempts = Int where it >= 1
 
 // `name` is what the host's grant calls the service, and `timeout` limits each attempt. With one of
@@ -38,7 +42,7 @@ internal fn Service.path(self, from: Str, to: Str) -> List<Report>? fails Troubl
 
   // A request's timeout leaves out its wait for the host's rate limit, which the service can
   // stretch to a day with a Retry-After. Someone is waiting for this call, so that counts too.
-  tasks.limit_waits((@timeout + pause) * @attempts, () => @with_retries(() => {
+  tasks.limit_waits((@timeout + pause) * @attempts, () => @with_retries(0s, () => {
     response = @get("/path?from={from}&to={to}")
     if response.status == 404 { none } else { some(reports_in(response)) }
   })) catch :canceled {
@@ -59,21 +63,27 @@ internal fn Service.all_links(self) -> List<Report> fails Trouble {
       or (Service.get.calls.size == 1 and grants.Site.send returned :ok(:not_sent(:not_granted)))
   }
 
-  @with_retries(() => reports_in(@get("/links")))
+  @with_retries(min(@timeout, refresh_attempt_length), () => reports_in(@get("/links")))
 }
 
+// Asks until there's an answer. An attempt that fails counts as having taken at least `shortest`.
+//
 // `web.Retry` wouldn't ask again after a garbled answer, and it silently stops early when the
 // caller's deadline is near. Either would have calls dropped for a single fault.
-fn Service.with_retries<T: Owned>(self, ask: fn() -> T fails Trouble | NotGranted) -> T
-    fails Trouble {
+fn Service.with_retries<T: Owned>(
+  self,
+  shortest: Duration,
+  ask: fn() -> T fails Trouble | NotGranted,
+) -> T fails Trouble {
   if @timeout <= 0s {
     fail :not_asked("a timeout of {@timeout} leaves it no time to answer")
   }
 
-  var trouble = Trouble.canceled
+  var trouble = Trouble.canceled, time_left = 0s
   for attempt in 0..@attempts {
-    if attempt > 0 and tasks.sleep(pause) is not :woke { fail :canceled }
+    if attempt > 0 and tasks.sleep(time_left + pause) is not :woke { fail :canceled }
 
+    began = Clock.monotonic()
     return ask() catch e {
       match e {
         // If the host allows fewer requests than there are attempts, the last real one decides.
@@ -83,6 +93,7 @@ fn Service.with_retries<T: Owned>(self, ask: fn() -> T fails Trouble | NotGrante
       }
 
       if trouble is :not_asked(_) | :canceled { fail trouble }
+      time_left = max(shortest - (Clock.monotonic() - began), 0s)
       continue
     }
   }
