@@ -73,3 +73,108 @@ test "an odd entry takes its own link down, until the service reports it again" 
   grants.Site.set_link("b", 1000)
   expect bandwidth.holds(admit("b")) and links() == ["a up, 700 of 800", "b up, 900 of 1000"]
 }
+
+// Each way to write a field, and what it says if it's usable.
+table Name | json: Str               | link: Str? {
+  a        | `"name":"a"`            | "a"
+  b        | `"name":"b"`            | "b"
+  new      | `"name":"new"`          | "new"
+  blank    | `"name":""`             | ""
+  missing  | `"id":"a"`              | none
+  null     | `"name":null`           | none
+  number   | `"name":5`              | none
+  twice    | `"name":"a","name":"b"` | none
+}
+
+table Capacity | json: Str                             | kbps: Int? {
+  whole        | `"capacity_kbps":800`                 | 800
+  point        | `"capacity_kbps":1200.0`              | 1200
+  zero         | `"capacity_kbps":0`                   | 0
+  missing      | `"capacity":800`                      | none
+  null         | `"capacity_kbps":null`                | none
+  negative     | `"capacity_kbps":-1`                  | none
+  fraction     | `"capacity_kbps":0.5`                 | none
+  exponent     | `"capacity_kbps":1e5`                 | none
+  quoted       | `"capacity_kbps":"800"`               | none
+  huge         | `"capacity_kbps":9223372036854775808` | none
+}
+
+table Status | json: Str             | is_up: Bool? {
+  up         | `"up":true`           | true
+  down       | `"up":false`          | false
+  missing    | `"status":[{}]`       | none
+  null       | `"up":null`           | none
+  number     | `"up":1`              | none
+  twice      | `"up":true,"up":true` | none
+}
+
+type Entry = healthy(Name) | any_object(Name, Capacity, Status) | null | list
+type Entries = List<Entry> where it.size <= 5
+
+fn Entry.fields(self) -> (Name, Capacity, Status)? {
+  match self {
+    :healthy(name) => (name, Capacity.whole, Status.up)
+    :any_object(name, capacity, status) => (name, capacity, status)
+    :null | :list => none
+  }
+}
+
+fn Entry.json(self) -> Text {
+  (name, capacity, status) = @fields()
+    else return if self == :null { "null" } else { `["a",5,true]` }
+  "\{{name.json},{capacity.json},{status.json}\}"
+}
+
+// Returns the link's state and capacity by each entry that names it. `last` is its last capacity.
+fn said_of(link: Str, last: Int, entries: [Entry]) -> List<(Bool, Int)> {
+  entries.filter_map(entry => {
+    (name, capacity, status) = try entry.fields()
+    if name.link != link { return none }
+    if capacity.kbps is some(kbps) and status.is_up is some(is_up) { return (is_up, kbps) }
+    (false, last)
+  })
+}
+
+test "whatever else is in a usable list, a link goes by its own entries" (
+  before: Entries,
+  after: Entries,
+) {
+  (x, y) = set_up_campus()
+  entries = before + [Entry.healthy(each(Name.a, Name.b, Name.new))] + after
+  answer_with(entries.map(entry => entry.json()))
+  drops = bandwidth.refresh()
+  expect lists_asked_for() == 1
+
+  var expected = Map<Text, (Bool, Int)>(), lost = Map<CallId, Cause>()
+  for (link, last, call) in [
+    ("a", 1000, some(x)),
+    ("b", 1000, y),
+    ("new", 0, none),
+    ("", 0, none),
+  ] {
+    said = said_of(link, last, entries)
+    if said.is_empty() and call is none { continue }
+    is_up = not said.is_empty() and said.all(each => each.0)
+    expected[link] = (is_up, said.map(each => each.1).min() else last)
+    if call is some(id) {
+      expect bandwidth.holds(id) == is_up
+      if not is_up { lost[id] = :link_down(link) }
+    }
+  }
+
+  expect causes(drops) == lost
+  expect Map.of(bandwidth.usage(), link => (link.name, (link.is_up, link.capacity))) == expected
+}
+
+test "a path is only accepted if each of its entries is wholly usable" (entries: Entries) {
+  answer_with(entries.map(entry => entry.json()))
+  is_usable = entries.all(
+    entry => entry.fields() is some((name, capacity, status))
+      and name.link is not none
+      and capacity.kbps is not none
+      and status.is_up is not none
+  )
+
+  _ = admit("a") catch _ {}
+  expect is_usable != bandwidth.refusals().any(refusal => refusal.reason is :service_failed(_))
+}
