@@ -2,6 +2,7 @@
 
 ## Open questions
 - What should happen when a call asks for more bandwidth than its links have room for? The ticket for changes doesn't say. Taking the room anyway would break rule 2, and bumping for it would break rules 9 and 11. So the change isn't made, even if it's an emergency call's and lower calls hold the room. Rule 10 is taken to be about admissions, since the call itself carries on.
+- Is a link healthy if one list has both a healthy entry and an odd one for it? The odd entry says that it's down, and "down" beats "up" when a link is listed twice. So it's taken to be down, by rule 4, and rule 14 doesn't save its calls.
 
 ## Rules that must always hold
 1. A call holds its bandwidth on every link of its path, or on none.
@@ -17,6 +18,7 @@
 11. A change of bandwidth alters nothing about a call but its bandwidth, and leaves every other call as it was. It never brings back a call that's gone.
 12. A change that isn't made leaves the call as it was.
 13. With the default settings, and all its attempts allowed, a `refresh` never gives up on a service that works from 4 s after it began. One that stays broken still ends the calls.
+14. An odd entry in an otherwise usable list ends no call whose own links that list reports as healthy.
 
 ## Other rules
 - If a link's capacity is lowered below its use, the calls on it stay, and its headroom is negative until enough of them end. A new call only gets onto it by bumping enough to bring it within its capacity, with the new call on it.
@@ -34,8 +36,9 @@
 - A pending call counts as any other: it keeps its bandwidth when a capacity is lowered, it can be dropped or bumped, and it has no time limit. It bumps others as soon as it's reserved, and they stay gone even if it's never answered. A panic in the code that holds it releases it.
 - A failure of the service during an admission refuses that call, and drops no other. But an outage that outlasts the attempts of a `refresh` ends every call on the campus.
 - A link that `/links` no longer lists counts as down, and keeps its last capacity, unless it was reported while that list was awaited. A list says nothing of a link that has never been reported, so a slower answer can still admit a call onto it, until the next `refresh`. A link that's down shows a headroom of 0.
+- An odd entry takes its link down even if that was reported while the list was awaited. It changes no capacity, even if only its `up` is unusable. An entry that's skipped for want of a name leaves its link out of the list.
 - If answers overlap in time, or one lists a link twice, the lower capacity counts and "down" beats "up", until a later question is answered. A question dates from its first attempt, so a retry doesn't overrule bad news that arrived since then.
-- An answer is unusable if its status is unexpected, a field is missing, a capacity is negative, or it's over the HTTP client's 16 MiB. It's asked for again as a lost one is. Its Retry-After is only obeyed if the host's client has `max_rate`.
+- An answer is unusable if its status is unexpected, it isn't JSON with a list of `links`, or it's over the HTTP client's 16 MiB. It's asked for again as a lost one is. Its Retry-After is only obeyed if the host's client has `max_rate`.
 - A `refresh` fails and drops nothing if it's canceled, or if one of its requests can't leave the program, as for want of a socket, a token or TLS. It counts as canceled if its deadline comes before its turn under the host's rate limit.
 - An admission's time limit is `attempts` times the sum of `timeout` and the 100 ms pause. Waits for the rate limit and timers that fire late count against it, so once those add up to 100 ms they cut into its last attempts.
 - A grant that allows fewer requests than there are attempts lowers the number of attempts. The package only learns that by trying again, so it still waits once after the last request that's allowed. If the grant allows none, nothing is dropped.

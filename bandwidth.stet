@@ -34,6 +34,7 @@ pub type ByPriority = ledger.ByPriority
 // Callers have no use for these, but Network's internal operations mention them.
 pub type Amount = ledger.Amount
 pub type Report = links.Report
+pub type Listing = links.Listing
 
 // The reservations. A program provides one around all of its tasks and cores, as in
 // `with bandwidth.Network = bandwidth.new_network() { … }`. It has no default, since that would

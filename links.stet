@@ -13,6 +13,10 @@ pub type Tick = Int
 // What the service says of one link.
 pub data Report { name: Text, capacity: Amount, is_up: Bool }
 
+// The service's list of all links. `odd` has the names from entries that had no usable capacity or
+// state.
+pub data Listing { reports: List<Report>, odd: List<Text> = [] }
+
 type Heard { capacity: Amount, is_up: Bool, at: Tick }
 
 // For each link, the reports that may still be the latest.

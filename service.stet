@@ -6,7 +6,7 @@ import json { Json }
 import tasks
 import web
 import ./ledger { Amount }
-import ./links { Report }
+import ./links { Listing, Report }
 import ./outcomes { Trouble }
 
 // The wait between two attempts.
@@ -25,6 +25,11 @@ pub data Service { name: Text = "link-status", timeout: Duration = 2s, attempts:
 // No field has a default, since a guess could admit a call that doesn't fit.
 data Answer is Json { links: List<LinkJson> }
 data LinkJson is Json { name: Text, capacity_kbps: Amount, up: Bool }
+
+// The entries in a list of all links are read one by one, so that an odd one doesn't spoil the
+// rest.
+data ListAnswer is Json { links: List<json.RawJson> }
+data NameJson is Json { name: Text }
 
 // The host's grant doesn't allow the request, or doesn't allow it again.
 data NotGranted { detail: Text }
@@ -51,9 +56,9 @@ internal fn Service.path(self, from: Str, to: Str) -> List<Report>? fails Troubl
   }
 }
 
-internal fn Service.all_links(self) -> List<Report> fails Trouble {
+internal fn Service.all_links(self) -> Listing fails Trouble {
   claim if succeeds {
-    last Service.get returned response and reports_in(response) returned result
+    last Service.get returned response and listing_in(response) returned result
   }
 
   // A service that's out of reach never passes for one that wasn't asked. Nor does one that failed
@@ -63,7 +68,7 @@ internal fn Service.all_links(self) -> List<Report> fails Trouble {
       or (Service.get.calls.size == 1 and grants.Site.send returned :ok(:not_sent(:not_granted)))
   }
 
-  @with_retries(min(@timeout, refresh_attempt_length), () => reports_in(@get("/links")))
+  @with_retries(min(@timeout, refresh_attempt_length), () => listing_in(@get("/links")))
 }
 
 // Asks until there's an answer. An attempt that fails counts as having taken at least `shortest`.
@@ -140,10 +145,28 @@ fn reports_in(response: web.Response) -> List<Report> fails Trouble {
         == answer.links.map(link => (link.name, link.capacity_kbps, link.up))
   }
 
-  if response.status != 200 { fail :bad_answer("status {response.status}") }
-  answer = json.decode<Answer>(response.body) catch e { fail :bad_answer("{e}") }
-  answer.links.map(link => Report { name: link.name, capacity: link.capacity_kbps, is_up: link.up })
+  decode_answer<Answer>(response).links.map(link => link.report())
 }
+
+fn listing_in(response: web.Response) -> Listing fails Trouble {
+  var listing = Listing { reports: [] }
+  for entry in decode_answer<ListAnswer>(response).links {
+    if json.try_decode<LinkJson>(entry.text()) is some(link) {
+      listing.reports.push(link.report())
+    } else if json.try_decode<NameJson>(entry.text()) is some(named) {
+      listing.odd.push(named.name)
+    }
+  }
+
+  listing
+}
+
+fn decode_answer<T: Json + Owned>(response: web.Response) -> T fails Trouble {
+  if response.status != 200 { fail :bad_answer("status {response.status}") }
+  json.decode<T>(response.body) catch e { fail :bad_answer("{e}") }
+}
+
+fn LinkJson.report(self) -> Report { Report { name: @name, capacity: @capacity_kbps, is_up: @up } }
 
 // Whether a request couldn't be sent for want of something in this program.
 internal spec fn Service.has_own_fault(self) -> Bool {

@@ -31,7 +31,7 @@ test "a path with no links is a path" {
   expect Service {}.path("ann", "ann") is some([])
 }
 
-test "an answer that leaves anything to guess is rejected whole" {
+test "a path that leaves anything to guess is rejected whole" {
   body = each(
     "",
     `{}`,
@@ -50,7 +50,7 @@ test "an answer that leaves anything to guess is rejected whole" {
 test "an answer over 16 MiB is unusable, even if it's valid" {
   padded = two_links + " ".repeat((16 << 20) - two_links.size)
   grants.Site.replies = [web.reply(200, padded), web.reply(200, padded + " ")]
-  expect Service { attempts: 1 }.all_links().size == 2
+  expect Service { attempts: 1 }.all_links().reports.size == 2
   expect Service { attempts: 1 }.all_links() fails :bad_answer(_)
 }
 
@@ -66,7 +66,7 @@ test "a passing fault is tried again, without waiting as long as the service ask
 
   grants.Site.replies = [fault, fault, web.reply(200, two_links)]
   start = Clock.monotonic()
-  expect Service {}.all_links().size == 2
+  expect Service {}.all_links().reports.size == 2
   expect Clock.monotonic() - start < 7s
 }
 

@@ -7,7 +7,7 @@ must only panic explicitly
 
 import ./bumping
 import ./ledger { Call, CallId, Kbps, Ledger, Request, load }
-import ./links { Links, Report, Tick }
+import ./links { Links, Listing, Report, Tick }
 import ./outcomes { Cause, Drop, NotChanged, Reason, Refusal, Shortage, Trouble }
 
 // LinkUse mentions these.
@@ -275,10 +275,11 @@ internal fn State.release(edit self, id: CallId) -> Bool {
   @ledger.remove(id) is not none
 }
 
-// Takes in the service's list of all links. A link that it no longer lists counts as down.
-internal fn State.review(edit self, listed: [Report], asked_at: Tick) {
+// Takes in the service's list of all links. A link that it no longer lists counts as down, and so
+// does one whose entry is odd.
+internal fn State.review(edit self, listed: Listing, asked_at: Tick) {
   require asked_at <= @now
-  claim @has_heard(listed, asked_at, old self)
+  claim @has_heard(listed.reports, asked_at, old self)
 
   // It's newer than every question that's still waiting, however long ago it was asked for.
   claim @listed_at > old @now
@@ -293,13 +294,18 @@ internal fn State.review(edit self, listed: [Report], asked_at: Tick) {
       == every link in call.path { not (old self).is_ruled_out(link, listed, asked_at) }
   }
 
-  names = Set.of(listed.map(report => report.name))
+  names = Set.of(listed.reports.map(report => report.name))
 
   // A link that has been reported since the question was asked may be newer than the list.
   unlisted =
     @links.names().filter(name => not names.has(name) and @links.is_quiet_since(name, asked_at))
-  gone = unlisted.map(name => Report { name, capacity: @links.capacity(name), is_up: false })
-  @hear(listed + gone, asked_at)
+  gone = (listed.odd + unlisted).map(name => Report {
+    name,
+    capacity: @links.capacity(name),
+    is_up: false,
+  })
+
+  @hear(listed.reports + gone, asked_at)
   @listed_at = @now
 }
 
@@ -488,11 +494,12 @@ spec fn State.has_heard(self, reports: [Report], asked_at: Tick, before: State) 
   }
 }
 
-// Whether the list says that the link is down, or leaves it out although it's no newer than the
-// list.
-spec fn State.is_ruled_out(self, link: Text, listed: [Report], asked_at: Tick) -> Bool {
-  if any report in listed { report.name == link } {
-    any report in listed { report.name == link and not report.is_up }
+// Whether the list says that the link is down, has an odd entry for it, or leaves it out although
+// it's no newer than the list.
+spec fn State.is_ruled_out(self, link: Text, listed: Listing, asked_at: Tick) -> Bool {
+  if listed.odd.has(link) { return true }
+  if any report in listed.reports { report.name == link } {
+    any report in listed.reports { report.name == link and not report.is_up }
   } else {
     @links.is_quiet_since(link, asked_at)
   }

@@ -97,7 +97,7 @@ test "a drop names the first link that's down on the call's own path" {
   eastward = state.try_call(1, [up("a", 10), up("b", 10), up("c", 10), up("d", 10)])
   westward = state.try_call(1, [up("d", 10), up("c", 10), up("b", 10), up("a", 10)])
 
-  state.review([up("a", 10), down("c"), down("b"), up("d", 10)], state.now())
+  state.review(Listing { reports: [up("a", 10), down("c"), down("b"), up("d", 10)] }, state.now())
   expect Map.of(state.take_drops(), drop => (drop.id, drop.cause))
     == Map.of_pairs([(eastward, Cause.link_down("b")), (westward, :link_down("c"))])
 }
@@ -118,9 +118,19 @@ test "a link that's no longer listed is down, unless it may be newer than the li
   asked_at = state.now()
   fresh = state.try_call(10, [up("new", 100)])
 
-  state.review([], asked_at)
+  state.review(Listing { reports: [] }, asked_at)
   expect not state.holds(stale) and state.holds(fresh)
   expect state.usage().map(link => (link.is_up, link.capacity)) == [(false, 100), (true, 100)]
+}
+
+test "an odd entry takes its link down, even if that was reported while the list was awaited" {
+  var state = State.new()
+  asked_at = state.now()
+  id = state.try_call(10, [up("new", 100)])
+
+  state.review(Listing { reports: [up("other", 5)], odd: ["new"] }, asked_at)
+  expect not state.holds(id)
+  expect state.usage().map(link => (link.is_up, link.capacity)) == [(false, 100), (true, 5)]
 }
 
 test "an unanswered question doesn't drop a call that was admitted in the meantime" {

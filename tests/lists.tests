@@ -27,7 +27,7 @@ fn admit(link: Str) -> CallId {
 }
 
 // Has the service give these entries to the next `requests` requests.
-fn answer_with(entries: [Text], requests: Int = 3) {
+fn answer_with(entries: [Text], requests: Int = 1) {
   for _ in 0..requests {
     grants.Site.send.answer_next(:ok(web.reply(200, "\{\"links\":[{entries.join(",")}]\}")))
   }
@@ -167,7 +167,6 @@ test "whatever else is in a usable list, a link goes by its own entries" (
 }
 
 test "a path is only accepted if each of its entries is wholly usable" (entries: Entries) {
-  answer_with(entries.map(entry => entry.json()))
   is_usable = entries.all(
     entry => entry.fields() is some((name, capacity, status))
       and name.link is not none
@@ -175,6 +174,7 @@ test "a path is only accepted if each of its entries is wholly usable" (entries:
       and status.is_up is not none
   )
 
+  answer_with(entries.map(entry => entry.json()), requests: if is_usable { 1 } else { 3 })
   _ = admit("a") catch _ {}
   expect is_usable != bandwidth.refusals().any(refusal => refusal.reason is :service_failed(_))
 }
