@@ -178,3 +178,28 @@ test "a path is only accepted if each of its entries is wholly usable" (entries:
   _ = admit("a") catch _ {}
   expect is_usable != bandwidth.refusals().any(refusal => refusal.reason is :service_failed(_))
 }
+
+test "an empty list is asked for again" {
+  _ = set_up_campus()
+  answer_with([])
+  start = Clock.monotonic()
+  expect bandwidth.refresh().is_empty() and Clock.monotonic() - start == 2.1s
+  expect links() == ["a up, 900 of 1000", "b up, 900 of 1000"]
+}
+
+test "three lists with nothing usable end the calls for a bad answer, and change no link" {
+  (x, y) = set_up_campus()
+  answer_with(if each(true, false) { [] } else { [spare] }, requests: 3)
+  start = Clock.monotonic()
+  drops = bandwidth.refresh()
+  expect Set.of(drops.map(drop => drop.id)) == Set.of([x, y]) and Clock.monotonic() - start == 4.2s
+  expect drops.all(drop => drop.cause is :service_failed(:bad_answer(_)))
+  expect links() == ["a up, 1000 of 1000", "b up, 1000 of 1000"]
+}
+
+test "a list with one usable entry is believed, even if that says down" {
+  (x, y) = set_up_campus()
+  answer_with([`{"name":"a","capacity_kbps":1000,"up":false}`])
+  expect causes(bandwidth.refresh())
+    == Map.of_pairs([(x, Cause.link_down("a")), (y, Cause.link_down("b"))])
+}
