@@ -149,6 +149,15 @@ fn reports_in(response: web.Response) -> List<Report> fails Trouble {
 }
 
 fn listing_in(response: web.Response) -> Listing fails Trouble {
+  claim if succeeds {
+    response.status == 200
+      and last json.decode<ListAnswer>(response.body) returned answer
+      and result.reports.map(report => (report.name, report.capacity, report.is_up))
+        == answer.links
+          .filter_map(entry => json.try_decode<LinkJson>(entry.text()))
+          .map(link => (link.name, link.capacity_kbps, link.up))
+  }
+
   var listing = Listing { reports: [] }
   for entry in decode_answer<ListAnswer>(response).links {
     if json.try_decode<LinkJson>(entry.text()) is some(link) {

@@ -279,7 +279,11 @@ internal fn State.release(edit self, id: CallId) -> Bool {
 // does one whose entry is odd.
 internal fn State.review(edit self, listed: Listing, asked_at: Tick) {
   require asked_at <= @now
-  claim @has_heard(listed.reports, asked_at, old self)
+
+  // An odd entry counts as a report that its link is down, with the capacity that it had.
+  spec odd =
+    listed.odd.map(name => Report { name, capacity: (old @links).capacity(name), is_up: false })
+  claim @has_heard(listed.reports + odd, asked_at, old self)
 
   // It's newer than every question that's still waiting, however long ago it was asked for.
   claim @listed_at > old @now

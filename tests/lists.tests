@@ -94,6 +94,7 @@ table Capacity | json: Str                             | kbps: Int? {
   null         | `"capacity_kbps":null`                | none
   negative     | `"capacity_kbps":-1`                  | none
   fraction     | `"capacity_kbps":0.5`                 | none
+  places       | `"capacity_kbps":800.00`              | none
   exponent     | `"capacity_kbps":1e5`                 | none
   quoted       | `"capacity_kbps":"800"`               | none
   huge         | `"capacity_kbps":9223372036854775808` | none
