@@ -209,6 +209,9 @@ pub fn refresh(link_status: Service = Service {}) -> List<Drop> fails Trouble
   claim before Network.review(listed, _) { Service.all_links returned listed }
   claim after Service.all_links(_) returned _ { Network.review called }
 
+  // No link is taken to be down on the word of a list that has nothing usable in it.
+  claim before Network.review(listed, _) { not listed.reports.is_empty() }
+
   // The service is only given up on after every attempt that the grant allows, none of them
   // canceled.
   claim before Network.lose_service(_, _) {

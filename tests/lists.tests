@@ -3,6 +3,7 @@
 import bandwidth { CallId, Cause, Drop, Refusal, Request }
 import grants
 import sim
+import tasks
 import web
 
 with bandwidth
@@ -120,6 +121,11 @@ fn Entry.fields(self) -> (Name, Capacity, Status)? {
   }
 }
 
+fn Entry.is_usable(self) -> Bool {
+  (name, capacity, status) = @fields() else return false
+  name.link is not none and capacity.kbps is not none and status.is_up is not none
+}
+
 fn Entry.json(self) -> Text {
   (name, capacity, status) = @fields()
     else return if self == :null { "null" } else { `["a",5,true]` }
@@ -168,13 +174,7 @@ test "whatever else is in a usable list, a link goes by its own entries" (
 }
 
 test "a path is only accepted if each of its entries is wholly usable" (entries: Entries) {
-  is_usable = entries.all(
-    entry => entry.fields() is some((name, capacity, status))
-      and name.link is not none
-      and capacity.kbps is not none
-      and status.is_up is not none
-  )
-
+  is_usable = entries.all(entry => entry.is_usable())
   answer_with(entries.map(entry => entry.json()), requests: if is_usable { 1 } else { 3 })
   _ = admit("a") catch _ {}
   expect is_usable != bandwidth.refusals().any(refusal => refusal.reason is :service_failed(_))
@@ -203,4 +203,14 @@ test "a list with one usable entry is believed, even if that says down" {
   answer_with([`{"name":"a","capacity_kbps":1000,"up":false}`])
   expect causes(bandwidth.refresh())
     == Map.of_pairs([(x, Cause.link_down("a")), (y, Cause.link_down("b"))])
+}
+
+test "a list with no wholly usable entry says nothing of any link" (entries: Entries) {
+  (x, y) = set_up_campus()
+  before = links()
+  answer_with(entries.filter(entry => not entry.is_usable()).map(entry => entry.json()))
+
+  // The second attempt is canceled, so only the first could have changed anything.
+  expect tasks.limit_waits(1s, () => bandwidth.refresh()) fails :canceled
+  expect links() == before and bandwidth.holds(x) and bandwidth.holds(y)
 }
