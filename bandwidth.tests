@@ -209,7 +209,11 @@ test "a refresh drops every call after three unusable answers, of any kind" {
     :not_sent(:timed_out),
     :not_sent(:refused(:no_such_host)),
     :not_sent(:untrusted(:wrong_host)),
-    web.reply(each(201, 302, 401, 404, 429, 500), `{"links":[]}`),
+    web.reply(
+      each(201, 302, 401, 404, 429, 500),
+      `{"links":[{"name":"core","capacity_kbps":500,"up":true}]}`,
+    ),
+    web.reply(200, `{"links":[]}`),
   )
 
   for _ in 0..3 { grants.Site.send.answer_next(:ok(outcome)) }

@@ -167,6 +167,13 @@ fn listing_in(response: web.Response) -> Listing fails Trouble {
     }
   }
 
+  // A service that has just restarted may know of no links yet, which doesn't mean that all are
+  // down.
+  if listing.reports.is_empty() {
+    _ = reports_in(response)  // If there are entries, this fails with what's wrong in the first.
+    fail :bad_answer("the list of links is empty")
+  }
+
   listing
 }
 

@@ -47,6 +47,19 @@ test "a path that leaves anything to guess is rejected whole" {
   expect Service {}.path("ann", "bo") fails :bad_answer(_)
 }
 
+test "an operator is told why a list of links had nothing usable" {
+  (body, why) = each(
+    (`{"links":[]}`, "the list of links is empty"),
+    (
+      `{"links":[{"name":"a","capacity_kbps":null,"up":true}]}`,
+      `"links[0].capacity_kbps": is null`,
+    ),
+  )
+
+  grants.Site.replies = [web.reply(200, body)]
+  expect Service { attempts: 1 }.all_links() fails :bad_answer(why)
+}
+
 test "an answer over 16 MiB is unusable, even if it's valid" {
   padded = two_links + " ".repeat((16 << 20) - two_links.size)
   grants.Site.replies = [web.reply(200, padded), web.reply(200, padded + " ")]
