@@ -2,6 +2,7 @@
 
 import bandwidth { ByPriority, CallId, Priority, Request }
 import grants
+import random
 import web
 
 const crowd = 100_000
@@ -58,4 +59,49 @@ fn bump_on_a_full_backbone() {
   }
 }
 
-fn main() { bump_on_a_full_backbone() }
+const names: List<Text> = ["a", "b", "c", "d"]
+
+fn draw_path(edit rng: random.Rng) -> Text {
+  List.filled_by(1 + rng.below(3), _ => names[rng.below(names.size)]).join("-")
+}
+
+// Draws a history of large and tiny batches, some of which have ended. So what a new call has to
+// bump may lie behind a crowd that's on other links, has a higher priority or is gone. Then it
+// shrinks some links to just what they carry, and sends small emergency calls along the same paths.
+fn bump_on_a_drawn_campus(seed: Int) {
+  var rng = random.new(seed)
+  var campus = Campus { capacities: Map.of(names, link => (link, Int.max_value())) }
+  with bandwidth.Network = bandwidth.new_network() {
+    var held = 0, paths = List<Text>(), ending = List<CallId>()
+    while held < crowd {
+      (path, kbps, priority) = (draw_path(edit rng), 1 + rng.below(3), Priority.all[rng.below(3)])
+      calls = if rng.below(3) == 0 { 1 } else { crowd / 4 }
+      ids = with grants.Site = campus { List.filled_by(calls, _ => admit(path, kbps, priority)) }
+      if rng.below(3) == 0 {
+        ending.append(ids)
+      } else {
+        held += calls
+        if calls > 1 { paths.push(path) }
+      }
+    }
+
+    for id in ending { bandwidth.release(id) }
+    for link in bandwidth.usage() {
+      is_busy = link.reserved >= crowd / 4
+      if is_busy and (paths[0].contains(link.name) or rng.below(2) == 0) {
+        campus.capacities[link.name] = link.reserved
+      }
+    }
+
+    with grants.Site = campus {
+      time_run("campus {seed}", n => { _ = admit(paths[n % paths.size], 3, :emergency) })
+    }
+
+    if bandwidth.take_drops().size < run / paths.size { panic("too few calls were bumped") }
+  }
+}
+
+fn main() {
+  for seed in 0..20 { bump_on_a_drawn_campus(seed) }
+  bump_on_a_full_backbone()
+}
