@@ -5,13 +5,20 @@ must only panic explicitly
 import ./ledger { Amount, Call, CallId, Ledger, Priority, load }
 import ./links { Links }
 import ./outcomes { Bump, Drop }
+import ./rosters { Rosters }
 
 // A call that may have to make way.
 data Rival { id: CallId, call: Call }
 
 // Adds a call that would fit with every call of lower priority gone, and returns the drops of those
-// that it bumps. All that are in its way are taken out, and then put back in turn if they fit.
-pub fn make_way(edit ledger: Ledger, links: Links, id: CallId, call: Call) -> List<Drop> {
+// that it bumps. Those that may have to go are taken out, and then put back in turn if they fit.
+pub fn make_way(
+  edit ledger: Ledger,
+  edit rosters: Rosters,
+  links: Links,
+  id: CallId,
+  call: Call,
+) -> List<Drop> {
   proved require not ledger.calls.has(id)
   proved require every link in call.path {
     ledger.reserved_from(link, call.request.priority) + call.share(link) <= links.capacity(link)
@@ -43,7 +50,8 @@ pub fn make_way(edit ledger: Ledger, links: Links, id: CallId, call: Call) -> Li
   }
 
   crossed = Set.of(call.path)
-  rivals = take_rivals(edit ledger, call.request.priority, crossed)
+  at_risk = find_at_risk(edit rosters, ledger, links, call)
+  rivals = take_rivals(edit ledger, call.request.priority, at_risk)
   prove every link in call.path {
     ledger.reserved(link) == ledger.reserved_from(link, call.request.priority)
   }
@@ -70,6 +78,19 @@ pub fn make_way(edit ledger: Ledger, links: Links, id: CallId, call: Call) -> Li
     cause = Bump { id, request: call.request, link }
     Drop { id: rival.id, request: rival.call.request, cause: :bumped(cause) }
   })
+}
+
+// Returns the calls that may have to make way for this one, some of them twice. On each link that
+// lacks room, those are the last in line, up to what it lacks. Any other call fits even if all that
+// outrank it stay.
+fn find_at_risk(edit rosters: Rosters, ledger: Ledger, links: Links, call: Call) -> List<CallId> {
+  var at_risk = List<CallId>()
+  for link, need in needs_of(call) {
+    lacking = ledger.reserved(link) - (links.capacity(link) - need)
+    at_risk.append(rosters.last_in_line(link, call.request.priority, lacking, ledger))
+  }
+
+  at_risk
 }
 
 // Adds each rival in turn, if it fits on those of its links that are among `crossed`. Returns the
@@ -178,9 +199,13 @@ fn put_back(edit ledger: Ledger, links: Links, rivals: [Rival], crossed: Set<Tex
   bumped
 }
 
-// Removes the calls below `priority` that cross any of these links. Returns them from the highest
-// priority to the lowest, and within a priority from the first admitted to the last.
-fn take_rivals(edit ledger: Ledger, priority: Priority, crossed: Set<Text>) -> List<Rival> {
+// Removes these calls, which are below `priority`. Returns them from the highest priority to the
+// lowest, and within a priority from the first admitted to the last.
+fn take_rivals(edit ledger: Ledger, priority: Priority, ids: [CallId]) -> List<Rival> {
+  proved require every id in ids {
+    ledger.calls.get(id) is some(call) and call.request.priority.is_below(priority)
+  }
+
   claim result.all_distinct(rival => rival.id) and is_in_order(result)
   claim every rival in result {
     (old ledger).calls.get(rival.id) == rival.call
@@ -189,15 +214,9 @@ fn take_rivals(edit ledger: Ledger, priority: Priority, crossed: Set<Text>) -> L
       and is_countable(rival.call)
   }
 
-  claim every id, call in ledger.calls { (old ledger).calls.get(id) == call }
+  claim every id, call in ledger.calls { (old ledger).calls.get(id) == call and not ids.has(id) }
   claim every id, _ in (old ledger).calls {
     ledger.calls.has(id) or result.any(rival => rival.id == id)
-  }
-
-  claim every _, call in ledger.calls {
-    if call.request.priority.is_below(priority) {
-      every hop in call.path { not crossed.has(hop) }
-    }
   }
 
   claim every link: Text {
@@ -209,42 +228,12 @@ fn take_rivals(edit ledger: Ledger, priority: Priority, crossed: Set<Text>) -> L
     ledger.reserved_from(link, priority) == (old ledger).reserved_from(link, priority)
   }
 
-  var rivals = ledger.calls.filter_map((id, call) => {
-    is_rival = call.request.priority.is_below(priority) and call.path.any(hop => crossed.has(hop))
-    if is_rival { Rival { id, call } } else { none }
-  })
+  var rivals = List<Rival>()
+  for id in ids {
+    if ledger.remove(id) is some(call) { rivals.push(Rival { id, call }) }
+  }
 
   rivals.sort_with(goes_before)
-  prove rivals.all_distinct(rival => rival.id)
-  prove every rival in rivals {
-    ledger.calls.get(rival.id) == rival.call and rival.call.request.priority.is_below(priority)
-  }
-
-  prove every id, call in ledger.calls {
-    if call.request.priority.is_below(priority) and any hop in call.path { crossed.has(hop) } {
-      any rival in rivals { rival.id == id }
-    }
-  }
-
-  for at, rival in rivals {
-    invariant every id: CallId {
-      ledger.calls.get(id)
-        == if rivals[..at].any(gone => gone.id == id) { none } else { (old ledger).calls.get(id) }
-    }
-
-    invariant every link: Text {
-      ledger.reserved(link) + rivals[..at].sum(gone => gone.call.share(link))
-        == (old ledger).reserved(link)
-    }
-
-    invariant every link: Text {
-      ledger.reserved_from(link, priority) == (old ledger).reserved_from(link, priority)
-    }
-
-    prove ledger.calls.get(rival.id) == rival.call
-    _ = ledger.remove(rival.id)
-  }
-
   rivals
 }
 
@@ -259,21 +248,31 @@ fn first_full_link(ledger: Ledger, links: Links, call: Call, crossed: Set<Text>)
   claim result
     == call.path.first_where(link => crossed.has(link) and lacks_room(link, call, ledger, links))
 
-  // A path may cross a link twice.
+  needs = needs_of(call)
+  call.path.first_where(
+    hop => crossed.has(hop) and links.capacity(hop) - ledger.reserved(hop) < needs[hop]
+  )
+}
+
+// Returns what the call puts on each link of its path, which may cross one twice.
+fn needs_of(call: Call) -> Map<Text, Amount> {
+  proved require is_countable(call)
+  claim every link: Text {
+    result.get(link) == if call.path.has(link) { some(call.share(link)) } else { none }
+  }
+
   var needs = Map<Text, Amount>()
   for at, hop in call.path {
     invariant every link: Text {
       (needs.get(link) else 0) == load(call.path[..at], call.request.kbps, link)
     }
 
-    invariant every link in call.path[..at] { needs.has(link) }
+    invariant every link: Text { needs.has(link) == call.path[..at].has(link) }
 
     needs.get_or_insert(hop, 0) += call.request.kbps
   }
 
-  call.path.first_where(
-    hop => crossed.has(hop) and links.capacity(hop) - ledger.reserved(hop) < needs[hop]
-  )
+  needs
 }
 
 // Whether `drop` says that `lost` made way for `winner`, which outranks it, and names the first

@@ -9,6 +9,7 @@ import ./bumping
 import ./ledger { Call, CallId, Kbps, Ledger, Request, load }
 import ./links { Links, Listing, Report, Tick }
 import ./outcomes { Cause, Drop, NotChanged, Reason, Refusal, Shortage, Trouble }
+import ./rosters { Rosters }
 
 // LinkUse mentions these.
 pub type Priority = ledger.Priority
@@ -28,6 +29,7 @@ pub data LinkUse {
 
 pub port type State {
   ledger: Ledger = Ledger.new(),
+  rosters: Rosters = Rosters.new(),
   links: Links = Links.new(),
   refusals: List<Refusal> = [],
   drops: List<Drop> = [],
@@ -185,6 +187,7 @@ internal fn State.admit(edit self, request: Request, path: [Report], asked_at: T
   call = Call { request, path: path.map(report => report.name) }
   id = CallId(@now)
   if @find_obstacle(call.path, request.kbps, counting_from: :low) is none {
+    @rosters.add(id, call, @ledger)
     @ledger.add(id, call)
     return id
   }
@@ -195,7 +198,8 @@ internal fn State.admit(edit self, request: Request, path: [Report], asked_at: T
     fail refusal
   }
 
-  @drops.append(bumping.make_way(edit @ledger, @links, id, call))
+  @drops.append(bumping.make_way(edit @ledger, edit @rosters, @links, id, call))
+  @rosters.add(id, call, @ledger)
   id
 }
 

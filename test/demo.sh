@@ -73,8 +73,8 @@ hang_service_after_a_refresh() {
 }
 
 scenario take_link_down <<'END'
-dropped security (library to dorms, 1000 kbps, emergency priority): link core-dorms is down
 dropped voice (library to dorms, 64 kbps): link core-dorms is down
+dropped security (library to dorms, 1000 kbps, emergency priority): link core-dorms is down
   library-core: 10000 of 10000 kbps free
   core-dorms: down
   core-gym: 1000 of 1000 kbps free
@@ -83,8 +83,8 @@ END
 # Runs a scenario ($1) in which the service stops answering, in the way that $2 describes.
 service_is_lost() {
   scenario "$1" <<END
-dropped security (library to dorms, 1000 kbps, emergency priority): the link-status service didn't answer: $2
 dropped voice (library to dorms, 64 kbps): the link-status service didn't answer: $2
+dropped security (library to dorms, 1000 kbps, emergency priority): the link-status service didn't answer: $2
   library-core: 10000 of 10000 kbps free
   core-dorms: 4500 of 4500 kbps free
   core-gym: 1000 of 1000 kbps free

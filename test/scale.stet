@@ -124,12 +124,33 @@ fn change_calls_among(held: Int) {
   }
 }
 
+// Keeps `held` calls, ending the oldest and admitting another again and again.
+fn replace_calls_among(held: Int) {
+  with bandwidth.Network = bandwidth.new_network(), grants.Site = Campus {} {
+    var ids = List.filled_by(held, n => bandwidth.admit(call_from(1 + n % 10, 1, :low)))
+    check_time(
+      "200,000 releases and admissions with {held} calls held",
+      5s,
+      () => for n in 0..200_000 {
+        bandwidth.release(ids[n % held])
+        ids[n % held] = bandwidth.admit(call_from(1 + n % 10, 1, :low))
+      },
+    )
+
+    check("reserved after the replacements", total_reserved(), held * 2)
+  }
+}
+
 fn main() {
   bump_half_of_a_crowd()
 
   // A change may not visit the calls that are held, or the second would take minutes.
   change_calls_among(10)
   change_calls_among(crowd)
+
+  // Nor may a release, or an admission that fits.
+  replace_calls_among(10)
+  replace_calls_among(crowd)
 
   with bandwidth.Network = bandwidth.new_network() {
     var ids = List<CallId>()
