@@ -2,10 +2,10 @@
 
 must only panic explicitly
 
-import ./ledger { Amount, Call, CallId, Ledger, Priority, load }
+import ./ledger { Amount, Call, CallId, Ledger, Priority, load, outranks }
 import ./links { Links }
 import ./outcomes { Bump, Drop }
-import ./rosters { Rosters }
+import ./rosters { Rosters, are_last_in_line, kbps_of }
 
 // A call that may have to make way.
 data Rival { id: CallId, call: Call }
@@ -19,11 +19,12 @@ pub fn make_way(
   id: CallId,
   call: Call,
 ) -> List<Drop> {
-  proved require not ledger.calls.has(id)
+  proved require not ledger.calls.has(id) and rosters.agrees_with(ledger)
   proved require every link in call.path {
     ledger.reserved_from(link, call.request.priority) + call.share(link) <= links.capacity(link)
   }
 
+  claim rosters.agrees_with(old ledger) and rosters.has_no_more_than(old rosters)
   claim ledger.calls.get(id) == call
   claim every other: CallId {
     other == id
@@ -52,8 +53,20 @@ pub fn make_way(
   crossed = Set.of(call.path)
   at_risk = find_at_risk(edit rosters, ledger, links, call)
   rivals = take_rivals(edit ledger, call.request.priority, at_risk)
-  prove every link in call.path {
-    ledger.reserved(link) == ledger.reserved_from(link, call.request.priority)
+  prove every link in call.path { leaves_room(link, call, rivals, ledger, links) } by {
+    prove every last: List<CallId> {
+      if are_last_in_line(
+        last,
+        link,
+        call.request.priority,
+        lack(link, call, old ledger, links),
+        old ledger,
+      ) and every each in last { at_risk.has(each) } {
+        leaves_room(link, call, rivals, ledger, links)
+      }
+    } by {
+      taking_the_last_leaves_room(last, link, call, rivals, old ledger, ledger, links)
+    }
   }
 
   ledger.add(id, call)
@@ -84,8 +97,27 @@ pub fn make_way(
 // lacks room, those are the last in line, up to what it lacks. Any other call fits even if all that
 // outrank it stay.
 fn find_at_risk(edit rosters: Rosters, ledger: Ledger, links: Links, call: Call) -> List<CallId> {
+  proved require rosters.agrees_with(ledger)
+  proved require every link in call.path { call.share(link) <= links.capacity(link) }
+  claim rosters.agrees_with(ledger) and rosters.has_no_more_than(old rosters)
+  claim every id in result {
+    ledger.calls.get(id) is some(held) and held.request.priority.is_below(call.request.priority)
+  }
+
+  claim every link in call.path { has_last_in_line(result, link, call, ledger, links) }
+
   var at_risk = List<CallId>()
-  for link, need in needs_of(call) {
+  needs = needs_of(call)
+  for link, need in needs {
+    invariant rosters.agrees_with(ledger) and rosters.has_no_more_than(old rosters)
+    invariant every id in at_risk {
+      ledger.calls.get(id) is some(held) and held.request.priority.is_below(call.request.priority)
+    }
+
+    invariant every done in call.path {
+      _rest.has(done) or has_last_in_line(at_risk, done, call, ledger, links)
+    }
+
     lacking = ledger.reserved(link) - (links.capacity(link) - need)
     at_risk.append(rosters.last_in_line(link, call.request.priority, lacking, ledger))
   }
@@ -110,9 +142,13 @@ fn put_back(edit ledger: Ledger, links: Links, rivals: [Rival], crossed: Set<Tex
   }
 
   proved require is_in_order(rivals)
+
+  // No call that was left in keeps out a rival that outranks it.
   proved require every id, call in ledger.calls {
-    if any link in call.path { crossed.has(link) } {
-      every rival in rivals { outranks(id, call, rival.id, rival.call) }
+    every link in call.path {
+      if crossed.has(link) {
+        ledger.reserved(link) + wanted_ahead(link, id, call, rivals) <= links.capacity(link)
+      }
     }
   }
 
@@ -172,8 +208,10 @@ fn put_back(edit ledger: Ledger, links: Links, rivals: [Rival], crossed: Set<Tex
     }
 
     invariant every id, call in ledger.calls {
-      if any link in call.path { crossed.has(link) } {
-        every later in rivals[at..] { outranks(id, call, later.id, later.call) }
+      every link in call.path {
+        if crossed.has(link) {
+          ledger.reserved(link) + wanted_ahead(link, id, call, rivals[at..]) <= links.capacity(link)
+        }
       }
     }
 
@@ -184,7 +222,22 @@ fn put_back(edit ledger: Ledger, links: Links, rivals: [Rival], crossed: Set<Tex
     }
 
     prove every link: Text {
-      if crossed.has(link) {
+      wanted_ahead(link, rival.id, rival.call, rivals[at + 1..]) == 0
+    }
+
+    prove every id, call in ledger.calls {
+      every link: Text {
+        if outranks(rival.id, rival.call, id, call) {
+          wanted_ahead(link, id, call, rivals[at..])
+            == rival.call.share(link) + wanted_ahead(link, id, call, rivals[at + 1..])
+        } else {
+          wanted_ahead(link, id, call, rivals[at + 1..]) == 0
+        }
+      }
+    }
+
+    prove every link: Text {
+      if crossed.has(link) and lacks_room(link, rival.call, ledger, links) {
         reserved_ahead(link, rival.id, rival.call, ledger) == ledger.reserved(link)
       }
     }
@@ -229,7 +282,27 @@ fn take_rivals(edit ledger: Ledger, priority: Priority, ids: [CallId]) -> List<R
   }
 
   var rivals = List<Rival>()
-  for id in ids {
+  for at, id in ids {
+    invariant rivals.all_distinct(rival => rival.id)
+    invariant every rival in rivals {
+      (old ledger).calls.get(rival.id) == rival.call and ids[..at].has(rival.id)
+    }
+
+    invariant every gone in ids[..at] { rivals.any(rival => rival.id == gone) }
+    invariant every other: CallId {
+      ledger.calls.get(other)
+        == if ids[..at].has(other) { none } else { (old ledger).calls.get(other) }
+    }
+
+    invariant every link: Text {
+      ledger.reserved(link) + rivals.sum(gone => gone.call.share(link))
+        == (old ledger).reserved(link)
+    }
+
+    invariant every link: Text {
+      ledger.reserved_from(link, priority) == (old ledger).reserved_from(link, priority)
+    }
+
     if ledger.remove(id) is some(call) { rivals.push(Rival { id, call }) }
   }
 
@@ -304,12 +377,6 @@ spec fn is_countable(call: Call) -> Bool {
   every link: Text { call.share(link) <= Int.max_value() }
 }
 
-// Whether the first call has the higher priority, or the same one and was admitted earlier.
-spec fn outranks(id: CallId, call: Call, other_id: CallId, other: Call) -> Bool {
-  Int(call.request.priority) > Int(other.request.priority)
-    or (call.request.priority == other.request.priority and Int(id) < Int(other_id))
-}
-
 spec fn is_in_order(rivals: [Rival]) -> Bool {
   every later in 0..rivals.size {
     every earlier in 0..later {
@@ -334,4 +401,112 @@ pub spec fn is_crowded_out(
   links: Links,
 ) -> Bool {
   reserved_ahead(link, id, call, ledger) + call.share(link) > links.capacity(link)
+}
+
+// How much of the link is wanted by the rivals that outrank this call.
+spec fn wanted_ahead(link: Text, id: CallId, call: Call, rivals: [Rival]) -> Int {
+  claim result >= 0
+
+  rivals.sum(rival => if outranks(rival.id, rival.call, id, call) {
+    rival.call.share(link)
+  } else {
+    0
+  })
+}
+
+// How far past its capacity the link would be with the call on it.
+spec fn lack(link: Text, call: Call, ledger: Ledger, links: Links) -> Int {
+  ledger.reserved(link) + call.share(link) - links.capacity(link)
+}
+
+// Whether `ids` include the calls that are last in line on the link, up to what it lacks.
+spec fn has_last_in_line(
+  ids: [CallId],
+  link: Text,
+  call: Call,
+  ledger: Ledger,
+  links: Links,
+) -> Bool {
+  any last: List<CallId> {
+    are_last_in_line(last, link, call.request.priority, lack(link, call, ledger, links), ledger)
+      and every id in last { ids.has(id) }
+  }
+}
+
+// Whether the link has room for the call, even with each rival back that outranks a call that's
+// still on it.
+spec fn leaves_room(link: Text, call: Call, rivals: [Rival], ledger: Ledger, links: Links) -> Bool {
+  lack(link, call, ledger, links) <= 0 and every id, held in ledger.calls {
+    if held.path.has(link) {
+      lack(link, call, ledger, links) + wanted_ahead(link, id, held, rivals) <= 0
+    }
+  }
+}
+
+// `after` is `before` with the rivals taken out, and they include those that are last in line.
+proof fn taking_the_last_leaves_room(
+  last: [CallId],
+  link: Text,
+  call: Call,
+  rivals: [Rival],
+  before: Ledger,
+  after: Ledger,
+  links: Links,
+) {
+  spec priority = call.request.priority
+
+  require are_last_in_line(last, link, priority, lack(link, call, before, links), before)
+  require every id in last {
+    not after.calls.has(id) and any rival in rivals { rival.id == id }
+  }
+
+  require every rival in rivals {
+    before.calls.get(rival.id) == rival.call and rival.call.request.priority.is_below(priority)
+  }
+
+  require every id, held in after.calls { before.calls.get(id) == held }
+  require after.reserved(link) + rivals.sum(rival => rival.call.share(link))
+    == before.reserved(link)
+  require after.reserved_from(link, priority) + call.share(link) <= links.capacity(link)
+
+  claim leaves_room(link, call, rivals, after, links)
+
+  if last.sum(id => kbps_of(id, before)) >= lack(link, call, before, links) {
+    some_weigh_no_more(last, rivals, id => kbps_of(id, before), rival => rival.call.share(link))
+    prove every id, held in after.calls {
+      if held.path.has(link) {
+        lack(link, call, after, links) + wanted_ahead(link, id, held, rivals) <= 0
+      }
+    } by {
+      some_weigh_no_more(
+        last,
+        rivals,
+        each => kbps_of(each, before),
+        rival => if outranks(rival.id, rival.call, id, held) { 0 } else { rival.call.share(link) },
+      )
+    }
+  } else {
+    prove every _, held in after.calls { held.share(link) == held.share_from(link, priority) }
+    prove after.reserved(link) == after.reserved_from(link, priority)
+  }
+}
+
+// Some of the rivals, each counted once and for no more than its weight, weigh no more than all.
+proof fn some_weigh_no_more(
+  ids: [CallId],
+  rivals: [Rival],
+  part: fn(CallId) -> Int,
+  weight: fn(Rival) -> Int,
+) {
+  require ids.all_distinct(id => id) and every rival in rivals { weight(rival) >= 0 }
+  require every id in ids {
+    any rival in rivals { rival.id == id and part(id) <= weight(rival) }
+  }
+
+  claim ids.sum(part) <= rivals.sum(weight)
+
+  id = ids.last() else return
+  at = rivals.find_where(rival => rival.id == id and part(id) <= weight(rival)) else return
+  sum_without(rivals, at, weight)
+  some_weigh_no_more(ids[..ids.size - 1], rivals.without(at), part, weight)
 }

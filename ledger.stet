@@ -54,6 +54,12 @@ pub spec fn Call.share_from(self, link: Text, lowest: Priority) -> Int {
   if Int(@request.priority) >= Int(lowest) { @share(link) } else { 0 }
 }
 
+// Whether the first call has the higher priority, or the same one and was admitted earlier.
+pub spec fn outranks(id: CallId, call: Call, other_id: CallId, other: Call) -> Bool {
+  Int(call.request.priority) > Int(other.request.priority)
+    or (call.request.priority == other.request.priority and Int(id) < Int(other_id))
+}
+
 // How much of a link the calls of each priority have reserved.
 pub data ByPriority { low: Amount = 0, normal: Amount = 0, high: Amount = 0, emergency: Amount = 0 }
 

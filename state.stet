@@ -40,6 +40,9 @@ pub port type State {
   claim every id, _ in @ledger.calls { Int(id) <= @now }
   claim every method { @now >= old @now }
 
+  // A call is in line on each link of its path, and nowhere else.
+  claim @rosters.agrees_with(@ledger) and @rosters.has_none_after(@now)
+
   // No report is dated in the future, and only an answer changes what's known of the links.
   claim every link: Text { @links.is_quiet_since(link, @now) }
   claim every method except [admit, review, hear] { identical(@links, old @links) }
