@@ -316,7 +316,14 @@ internal fn State.review(edit self, listed: Listing, asked_at: Tick) {
     is_up: false,
   })
 
-  @hear(listed.reports + gone, asked_at)
+  reports = listed.reports + gone
+  prove every link: Text {
+    if @is_ruled_out(link, listed, asked_at) and @links.is_up(link) {
+      any report in reports { report.name == link and not report.is_up }
+    }
+  }
+
+  @hear(reports, asked_at)
   @listed_at = @now
 }
 
