@@ -1,7 +1,7 @@
 // A host whose client has a `max_rate`. This uses the real HTTP client on a simulated network,
 // since no fake makes a request wait for its turn.
 
-import bandwidth { Request }
+import bandwidth { Priority, Request }
 import client
 import fake_net
 import grants
@@ -12,7 +12,7 @@ import web
 
 with fake_net, Http = client.new_pool(quiet: true), bandwidth.Network = bandwidth.new_network()
 
-const core = `{"links":[{"name":"core","capacity_kbps":1000,"up":true}]}`
+const core = `{"links":[{"name":"core","capacity_kbps":1000000,"up":true}]}`
 const request = Request { name: "call", from: "ann", to: "bo", kbps: 1 }
 
 fn limited_to(per_second: Int) -> grants.SiteGrant {
@@ -119,4 +119,60 @@ test "a refresh with a timeout of zero doesn't blame a healthy service"
     expect bandwidth.refresh(bandwidth.Service { timeout: 0s }) fails :not_asked(_)
     expect bandwidth.holds(id)
   })
+}
+
+// This is README.md's way to keep a share of the rate for emergencies.
+fn client_for(priority: Priority, site: web.Site) -> web.Client {
+  per_second = if priority == :emergency { 5 } else { 15 }
+  web.Client { site, max_rate: rate_limit.WindowLimit { n: per_second, per: 1s } }
+}
+
+// Runs `act` `times` times, `gap` apart and each in its own task. Returns how many returned true.
+fn count_every(gap: Duration, times: Int, act: concurrent fn() -> Bool) -> Int {
+  tasks.map_index(times, n => tasks.sleep(gap * n) is :woke and act()).count(is_done => is_done)
+}
+
+fn is_admitted(priority: Priority, api: web.Client) -> Bool {
+  with grants.Site = grants.allow(api, [grants.get("/path?from=ann&to=bo").max_calls(3)]) {
+    _ = bandwidth.admit(Request { ..request, priority }) catch _ { return false }
+  }
+
+  true
+}
+
+fn is_refreshed(api: web.Client) -> Bool {
+  with grants.Site = grants.allow(api, [grants.get("/links").max_calls(3)]) {
+    tasks.limit_waits(7s, () => bandwidth.refresh()).is_empty() catch _ { false }
+  }
+}
+
+// For 30 s, a low call arrives every 25 ms and an emergency every 500 ms, and there's a refresh
+// every 3 s. Returns how many of each succeed.
+fn flood(everyday: web.Client, urgent: web.Client) -> (Int, Int, Int) {
+  with_service(
+    [],
+    () => tasks.all(
+      () => count_every(25ms, 1200, () => is_admitted(:low, everyday)),
+      () => count_every(500ms, 60, () => is_admitted(:emergency, urgent)),
+      () => count_every(3s, 10, () => is_refreshed(urgent)),
+    ),
+  )
+}
+
+test "in the queue of one client, priority counts for nothing" {
+  api = web.Client {
+    site: web.site("http://link-status:80"),
+    max_rate: rate_limit.WindowLimit { n: 20, per: 1s },
+  }
+
+  (lows, emergencies, _) = flood(api, api)
+  expect emergencies < 60 < lows
+}
+
+test "a client of their own gets every emergency through a flood of low calls" {
+  site = web.site("http://link-status:80")
+  (lows, emergencies, refreshes) = flood(client_for(:low, site), client_for(:emergency, site))
+  expect emergencies == 60 and refreshes == 10 and lows >= 15 * 30
+  expect bandwidth.usage().map(link => link.by_priority)
+    == [bandwidth.ByPriority { low: lows, emergency: 60 }]
 }
