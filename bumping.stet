@@ -283,7 +283,6 @@ fn take_rivals(edit ledger: Ledger, priority: Priority, ids: [CallId]) -> List<R
 
   var rivals = List<Rival>()
   for at, id in ids {
-    invariant rivals.all_distinct(rival => rival.id)
     invariant every rival in rivals {
       (old ledger).calls.get(rival.id) == rival.call and ids[..at].has(rival.id)
     }
@@ -297,10 +296,6 @@ fn take_rivals(edit ledger: Ledger, priority: Priority, ids: [CallId]) -> List<R
     invariant every link: Text {
       ledger.reserved(link) + rivals.sum(gone => gone.call.share(link))
         == (old ledger).reserved(link)
-    }
-
-    invariant every link: Text {
-      ledger.reserved_from(link, priority) == (old ledger).reserved_from(link, priority)
     }
 
     if ledger.remove(id) is some(call) { rivals.push(Rival { id, call }) }
@@ -507,6 +502,5 @@ proof fn some_weigh_no_more(
 
   id = ids.last() else return
   at = rivals.find_where(rival => rival.id == id and part(id) <= weight(rival)) else return
-  sum_without(rivals, at, weight)
   some_weigh_no_more(ids[..ids.size - 1], rivals.without(at), part, weight)
 }

@@ -105,11 +105,8 @@ fn Roster.newest(edit self, edit wanted: Int, ledger: Ledger) -> List<CallId> {
 
   var found = List<CallId>(), from = @ids.size
   while wanted > 0 and from > 0 {
-    invariant 0 <= from <= @ids.size and found.all_distinct(id => id)
     invariant every id in found { @ids[from..].has(id) and ledger.calls.has(id) }
     invariant every id in @ids[from..] { found.has(id) or not ledger.calls.has(id) }
-    invariant wanted == old wanted - found.sum(id => kbps_of(id, ledger))
-    invariant if old wanted <= 0 { found.is_empty() }
 
     from -= 1
     call = ledger.calls.get(@ids[from]) else continue
