@@ -1,7 +1,6 @@
 # Notes
 
 ## Open questions
-- What should happen when a call asks for more bandwidth than its links have room for? The ticket for changes doesn't say. Taking the room anyway would break rule 2, and bumping for it would break rules 9 and 11. So the change isn't made, even if it's an emergency call's and lower calls hold the room. Rule 10 is taken to be about admissions, since the call itself carries on.
 - Is a link healthy if one list has both a healthy entry and an odd one for it? The odd entry says that it's down, and "down" beats "up" when a link is listed twice. So it's taken to be down, by rule 4, and rule 14 doesn't save its calls.
 
 ## Rules that must always hold
@@ -38,7 +37,7 @@
 - A link that `/links` no longer lists counts as down, and keeps its last capacity, unless it was reported while that list was awaited. A list says nothing of a link that has never been reported, so a slower answer can still admit a call onto it, until the next `refresh`. A link that's down shows a headroom of 0.
 - An odd entry takes its link down even if that was reported while the list was awaited. It changes no capacity, even if only its `up` is unusable. An entry that's skipped for want of a name leaves its link out of the list.
 - If answers overlap in time, or one lists a link twice, the lower capacity counts and "down" beats "up", until a later question is answered. A question dates from its first attempt, so a retry doesn't overrule bad news that arrived since then.
-- An answer is unusable if its status is unexpected, it isn't JSON with a list of `links`, or it's over the HTTP client's 16 MiB. It's asked for again as a lost one is. Its Retry-After is only obeyed if the host's client has `max_rate`.
+- An answer is unusable if its status is unexpected, it isn't JSON with a list of `links`, its entries aren't as README.md says, or it's over the HTTP client's 16 MiB. It's asked for again as a lost one is. Its Retry-After is only obeyed if the host's client has `max_rate`.
 - A `refresh` fails and drops nothing if it's canceled, or if one of its requests can't leave the program, as for want of a socket, a token or TLS. It counts as canceled if its deadline comes before its turn under the host's rate limit.
 - An admission's time limit is `attempts` times the sum of `timeout` and the 100 ms pause. Waits for the rate limit and timers that fire late count against it, so once those add up to 100 ms they cut into its last attempts.
 - A grant that allows fewer requests than there are attempts lowers the number of attempts. The package only learns that by trying again, so it still waits once after the last request that's allowed. If the grant allows none, nothing is dropped.

@@ -93,7 +93,7 @@ pub fn make_way(
   })
 }
 
-// Returns the calls that may have to make way for this one, some of them twice. On each link that
+// Returns the calls that may have to make way for this one, with repeats. On each link that
 // lacks room, those are the last in line, up to what it lacks. Any other call fits even if all that
 // outrank it stay.
 fn find_at_risk(edit rosters: Rosters, ledger: Ledger, links: Links, call: Call) -> List<CallId> {
