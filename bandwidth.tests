@@ -4,7 +4,7 @@ import web
 with bandwidth
 
 // Ann and Cy each reach Bo through the core.
-fn set_up_campus() {
+fn set_up_shared_core() {
   grants.Site.set_link("north", 1000)
   grants.Site.set_link("core", 500)
   grants.Site.set_link("south", 1000)
@@ -22,7 +22,7 @@ fn reserved_on(name: Str) -> Int {
 fn total_reserved() -> Int { usage().sum(link => link.reserved) }
 
 test "a call holds its path until it's released" {
-  set_up_campus()
+  set_up_shared_core()
   id = admit(call("ann", "bo", 300))
   by_priority = ByPriority { normal: 300 }
   expect usage() == [
@@ -42,7 +42,7 @@ test "a call holds its path until it's released" {
 }
 
 test "operators see why each call was refused" {
-  set_up_campus()
+  set_up_shared_core()
   _ = admit(call("ann", "bo", 300))
   expect admit(call("cy", "bo", 300)) fails Refusal { reason: :no_room(_), .. }
   expect admit(call("cy", "nobody", 1)) fails Refusal { reason: :no_path, .. }
@@ -73,7 +73,7 @@ test "a refusal tells an operator whether the fault was the service's" {
 }
 
 test "a service that fails during an admission leaves that call nothing, and the others theirs" {
-  set_up_campus()
+  set_up_shared_core()
   grants.Site.fail_after(1, each(Fault.all))
   first = admit(call("ann", "bo", 100))
   expect admit(call("cy", "bo", 100)) fails Refusal { reason: :service_failed(_), .. }
@@ -103,7 +103,7 @@ test "an admission that the caller's deadline cuts short isn't blamed on the ser
 }
 
 test "an admission can be given all the time and attempts there are" {
-  set_up_campus()
+  set_up_shared_core()
   patient = Service { timeout: each(2s, forever), attempts: each(1, Int.max_value()) }
   expect admit(call("ann", "bo", 1), patient) succeeds
 }
@@ -135,7 +135,7 @@ test "any text can name an endpoint" (from: Text, to: Text) {
 }
 
 test "a refresh drops the calls on a link that has gone down, and no others" {
-  set_up_campus()
+  set_up_shared_core()
   crossing = admit(call("ann", "bo", 100))
   elsewhere = admit(call("cy", "di", 30))
   expect refresh().is_empty()
@@ -148,7 +148,7 @@ test "a refresh drops the calls on a link that has gone down, and no others" {
 }
 
 test "a refresh also returns the calls that an admission dropped" {
-  set_up_campus()
+  set_up_shared_core()
   id = admit(call("ann", "bo", 100))
   grants.Site.take_down("core")
   expect admit(call("cy", "bo", 100)) fails Refusal { .. }
@@ -159,7 +159,7 @@ test "a refresh also returns the calls that an admission dropped" {
 }
 
 test "a drop is kept until it's returned, whatever else is called, and is returned once" {
-  set_up_campus()
+  set_up_shared_core()
   id = admit(call("ann", "bo", 100))
   grants.Site.take_down("north")
   expect admit(call("ann", "bo", 100)) fails Refusal { .. }
@@ -176,7 +176,7 @@ test "a drop is kept until it's returned, whatever else is called, and is return
 }
 
 test "a refresh shows a lowered capacity, and keeps the calls" {
-  set_up_campus()
+  set_up_shared_core()
   id = admit(call("ann", "bo", 300))
   grants.Site.set_link("core", 200)
   expect refresh().is_empty() and holds(id)
@@ -184,7 +184,7 @@ test "a refresh shows a lowered capacity, and keeps the calls" {
 }
 
 test "a service that fails in the middle of a call frees what the call held" {
-  set_up_campus()
+  set_up_shared_core()
   grants.Site.fail_after(2, each(Fault.all))
   id = admit(call("ann", "bo", 500))
   expect refresh().is_empty()
@@ -199,7 +199,7 @@ test "a service that fails in the middle of a call frees what the call held" {
 }
 
 test "a refresh drops every call after three unusable answers, of any kind" {
-  set_up_campus()
+  set_up_shared_core()
   id = admit(call("ann", "bo", 100))
   outcome = each(
     web.SendResult.too_large(200, each(web.TooLarge.all)),
@@ -226,7 +226,7 @@ test "a refresh drops every call after three unusable answers, of any kind" {
 }
 
 test "a request that can't leave the program isn't tried again, and drops nothing" {
-  set_up_campus()
+  set_up_shared_core()
   id = admit(call("ann", "bo", 100))
   outcome = each(
     web.SendResult.invalid("no such address"),
@@ -243,7 +243,7 @@ test "a request that can't leave the program isn't tried again, and drops nothin
 }
 
 test "one lost request drops nothing, if the program then lacks the means to ask again" {
-  set_up_campus()
+  set_up_shared_core()
   id = admit(call("ann", "bo", 100))
   grants.Site.send.answer_next(:ok(:lost(:no_response)))
   grants.Site.send.answer_next(:ok(:not_sent(each(:too_many, :no_credential, :denied))))
@@ -252,7 +252,7 @@ test "one lost request drops nothing, if the program then lacks the means to ask
 }
 
 test "a timeout of zero or less sends nothing, and ends no call" {
-  set_up_campus()
+  set_up_shared_core()
   ids = [admit(call("ann", "bo", 100)), admit(call("cy", "di", 100))]
   hasty = Service { timeout: each(0s, -1us, -1s, -forever) }
 
@@ -267,13 +267,13 @@ test "a timeout of zero or less sends nothing, and ends no call" {
 }
 
 test "the shortest positive timeout is accepted" {
-  set_up_campus()
+  set_up_shared_core()
   brief = Service { timeout: 1us }
   expect holds(admit(call("ann", "bo", 100), brief)) and refresh(brief).is_empty()
 }
 
 test "a refresh that's cut short or isn't allowed drops nothing" {
-  set_up_campus()
+  set_up_shared_core()
   id = admit(call("ann", "bo", 100))
   grants.Site.fail_after(0, :silence)
   expect tasks.limit_waits(each(0s, 1s, 2050ms, 5s), () => refresh()) fails :canceled
@@ -284,7 +284,7 @@ test "a refresh that's cut short or isn't allowed drops nothing" {
 }
 
 test "a refresh that's cut short while a retry waits for the host's rate limit drops nothing" {
-  set_up_campus()
+  set_up_shared_core()
   id = admit(call("ann", "bo", 100))
   grants.Site.send.answer_next(:ok(web.reply(503)))
   grants.Site.send.answer_next(:ok(:not_sent(:no_turn(each(:timed_out, :by_sibling)))))
@@ -293,7 +293,7 @@ test "a refresh that's cut short while a retry waits for the host's rate limit d
 }
 
 test "a ringing call has its bandwidth, and keeps it only if it's confirmed" {
-  set_up_campus()
+  set_up_shared_core()
   unanswered = reserve(call("ann", "bo", 500))
   is_rival_admitted = {
     _ = admit(call("cy", "bo", 1))
@@ -310,7 +310,7 @@ test "a ringing call has its bandwidth, and keeps it only if it's confirmed" {
 }
 
 test "a call that's dropped while it rings can't be confirmed" {
-  set_up_campus()
+  set_up_shared_core()
   pending = reserve(call("ann", "bo", 500))
   id = pending.id
   if each(true, false) { grants.Site.take_down("north") } else { grants.Site.fail_after(0) }
@@ -322,7 +322,7 @@ test "a call that's dropped while it rings can't be confirmed" {
 
 test "a panic while a call rings gives its bandwidth back, but not a confirmed call's" {
   sim.allow_panics(1)
-  set_up_campus()
+  set_up_shared_core()
   expect tasks.isolated(() => {
     _ = reserve(call("cy", "di", 30)).confirm()
     pending = reserve(call("ann", "bo", 500))

@@ -1,22 +1,12 @@
 // An admission has all the attempts that the host gave it, and each has all of its timeout.
 
-import bandwidth { Request, Service }
+import bandwidth { Service }
 import grants
-import sim
 import tasks
 import web
+import ./campus { headrooms, over, set_up_two_calls }
 
 with bandwidth
-
-const request = Request { name: "call", from: "ann", to: "bo", kbps: 100 }
-
-// Link a has 1000 kbps, of which one call holds 100.
-fn set_up_campus() {
-  sim.set_max_delay(0ms)
-  grants.Site.set_link("a", 1000)
-  grants.Site.set_path("ann", "bo", ["a"])
-  _ = bandwidth.admit(request)
-}
 
 // Loses this many requests, and then takes `lag` to pass one on to the fake service.
 type Lossy { losses: Int, lag: Duration = 0s }
@@ -32,12 +22,13 @@ Lossy is grants.Site {
 }
 
 test "a call is admitted on the fifth of five attempts" {
-  set_up_campus()
+  _ = set_up_two_calls()
+  request = over("a", "Z", 100)
   start = Clock.monotonic()
   id = with grants.Site = Lossy { losses: 4 } { bandwidth.admit(request, Service { attempts: 5 }) }
 
   expect Clock.monotonic() - start == 8.4s
-  expect bandwidth.holds(id) and bandwidth.usage().map(link => link.headroom) == [800]
+  expect bandwidth.holds(id) and headrooms() == [800, 900]
 }
 
 type Attempts = Int where 1 <= it <= 200
@@ -47,7 +38,8 @@ test "a call is admitted if its last attempt is answered at the last moment" (
   attempts: Attempts,
   milliseconds: Milliseconds,
 ) {
-  set_up_campus()
+  _ = set_up_two_calls()
+  request = over("a", "Z", 100)
   timeout = 1ms * milliseconds
   with grants.Site = Lossy { losses: attempts - 1, lag: timeout - 1ms } {
     expect bandwidth.admit(request, Service { timeout, attempts }) succeeds

@@ -1,35 +1,13 @@
 // Changing a call's bandwidth, through what a controller sees.
 
-import bandwidth { ByPriority, CallId, Drop, Priority, Refusal, Request, Shortage }
+import bandwidth { ByPriority, Drop, Refusal, Shortage }
 import grants
+import ./campus { by_priority, headrooms, over, place, set_up_empty_links, try_change }
 
 with bandwidth
 
-fn set_up_links() {
-  for link in ["a", "b", "c"] { grants.Site.set_link(link, 1000) }
-}
-
-// A request that the service will route over `path`, which is the links' names with spaces between.
-fn over(path: Str, name: Str, kbps: Int, priority: Priority = :normal) -> Request {
-  grants.Site.set_path(name, "bo", path.words().map(link => "{link}"))
-  Request { name, from: name, to: "bo", kbps, priority }
-}
-
-fn place(path: Str, name: Str, kbps: Int, priority: Priority = :normal) -> CallId {
-  bandwidth.admit(over(path, name, kbps, priority))
-}
-
-fn by_priority() -> List<ByPriority> { bandwidth.usage().map(link => link.by_priority) }
-
-fn headrooms() -> List<Int> { bandwidth.usage().map(link => link.headroom) }
-
-fn try_change(id: CallId, kbps: Int) -> Text {
-  bandwidth.change_bandwidth(id, kbps) catch why { return "{why}" }
-  "made"
-}
-
 test "a call is changed on each of its links without asking the service, and keeps its id" {
-  set_up_links()
+  set_up_empty_links()
   x = place("a b", "X", 64)
   bandwidth.change_bandwidth(x, 600)
   expect grants.Site.send.calls.size == 1
@@ -41,7 +19,7 @@ test "a call is changed on each of its links without asking the service, and kee
 }
 
 test "what a call gives up is free for others" {
-  set_up_links()
+  set_up_empty_links()
   x = place("a", "X", 900)
   expect place("a", "Y", 500) fails Refusal { .. }
   bandwidth.change_bandwidth(x, 64)
@@ -50,7 +28,7 @@ test "what a call gives up is free for others" {
 }
 
 test "a change counts on each crossing, at the call's priority, and can be repeated" {
-  set_up_links()
+  set_up_empty_links()
   x = place("a b a", "X", 100, :high)
   for _ in 0..2 {
     bandwidth.change_bandwidth(x, 300)
@@ -60,7 +38,7 @@ test "a change counts on each crossing, at the call's priority, and can be repea
 }
 
 test "a changed call keeps its place in the order of admission" {
-  set_up_links()
+  set_up_empty_links()
   x = place("a", "X", 200)
   y = place("a", "Y", 400)
   bandwidth.change_bandwidth(x, 500)
@@ -70,7 +48,7 @@ test "a changed call keeps its place in the order of admission" {
 }
 
 test "a call can shrink on a link that stays over its capacity" {
-  set_up_links()
+  set_up_empty_links()
   x = place("a", "X", 500)
   y = place("a", "Y", 400)
   grants.Site.set_link("a", 500)
@@ -84,7 +62,7 @@ test "a call can shrink on a link that stays over its capacity" {
 }
 
 test "a ringing call can be changed, and its drop shows the new amount" {
-  set_up_links()
+  set_up_empty_links()
   ringing = bandwidth.reserve(over("a", "X", 500))
   answer = try_change(ringing.id, 64)
   x = ringing.confirm()
@@ -100,7 +78,7 @@ test "a ringing call can be changed, and its drop shows the new amount" {
 }
 
 test "a changed call keeps its path, although the service has rerouted it" {
-  set_up_links()
+  set_up_empty_links()
   x = place("a", "X", 100)
   grants.Site.set_path("X", "bo", ["c"])
   bandwidth.change_bandwidth(x, 400)
@@ -109,7 +87,7 @@ test "a changed call keeps its path, although the service has rerouted it" {
 }
 
 test "a call can grow until a link is full, and a change past that alters nothing" {
-  set_up_links()
+  set_up_empty_links()
   x = place("a b c", "X", 100)
   _ = [place("b", "Y", 400), place("c", "Z", 450)]
   usage = bandwidth.usage()
@@ -122,21 +100,21 @@ test "a call can grow until a link is full, and a change past that alters nothin
 }
 
 test "a call that crosses a link twice needs room to grow twice" {
-  set_up_links()
+  set_up_empty_links()
   x = place("a b a", "X", 100)
   expect try_change(x, 501) == "link a has 399 kbps of headroom" and headrooms() == [800, 900]
   expect try_change(x, 500) == "made" and headrooms() == [0, 500]
 }
 
 test "not even an emergency bumps a call in order to grow" {
-  set_up_links()
+  set_up_empty_links()
   ids = [place("a", "L", 900, :low), place("a", "E", 64, :emergency)]
   expect try_change(ids[1], 500) == "link a has 36 kbps of headroom"
   expect ids.all(bandwidth.holds) and bandwidth.take_drops().is_empty() and headrooms() == [36]
 }
 
 test "on a link that's over its capacity, a call can keep its amount but not grow" {
-  set_up_links()
+  set_up_empty_links()
   x = place("a", "X", 900)
   grants.Site.set_link("a", 500)
   expect bandwidth.refresh().is_empty()
@@ -146,7 +124,7 @@ test "on a link that's over its capacity, a call can keep its amount but not gro
 }
 
 test "a call is bumped by its new amount, and no change brings it back" {
-  set_up_links()
+  set_up_empty_links()
   x = place("a", "X", 100)
   bandwidth.change_bandwidth(x, 800)
   _ = place("a", "E", 300, :emergency)

@@ -1,24 +1,14 @@
 // A refresh outlasts a short fault of the service, and still notices one that lasts.
 
-import bandwidth { CallId, Drop, Request, Service }
+import bandwidth { Service }
 import grants
-import sim
 import tasks
 import web
+import ./campus { causes, over, set_up_two_calls }
 
 with bandwidth
 
-// Links a and b have 1000 kbps each. Returns a call on each of them.
-fn set_up_campus() -> List<CallId> {
-  sim.set_max_delay(0ms)
-  ["a", "b"].map(link => {
-    grants.Site.set_link(link, 1000)
-    grants.Site.set_path(link, "bo", [link])
-    bandwidth.admit(call_on(link))
-  })
-}
-
-fn call_on(link: Str) -> Request { Request { name: "call", from: link, to: "bo", kbps: 100 } }
+const bad_answer = bandwidth.Cause.service_failed(:bad_answer("status 503"))
 
 // Gives `fault` to each request until `lasts` is over, and passes the rest on to the fake service.
 type Outage {
@@ -37,22 +27,16 @@ Outage is grants.Site {
   }
 }
 
-fn are_dropped_for_503(drops: [Drop], ids: [CallId]) -> Bool {
-  cause = bandwidth.Cause.service_failed(:bad_answer("status 503"))
-  drops.size == ids.size
-    and Map.of(drops, drop => (drop.id, drop.cause)) == Map.of(ids, id => (id, cause))
-}
-
 test "a fault of 3 s ends no call" {
-  ids = set_up_campus()
+  (x, y) = set_up_two_calls()
   fault = each(web.reply(503), :lost(:no_response), web.reply(429, "", [("retry-after", "1")]))
   var outage = Outage { fault, lasts: 3s, start: Clock.monotonic() }
   with grants.Site = edit outage { expect bandwidth.refresh().is_empty() }
-  expect outage.asked_at == [0s, 2.1s, 4.2s] and ids.all(bandwidth.holds)
+  expect outage.asked_at == [0s, 2.1s, 4.2s] and [x, y].all(bandwidth.holds)
 }
 
 test "a service that stays broken ends the calls, with no wait after the last attempt" {
-  ids = set_up_campus()
+  (x, y) = set_up_two_calls()
   (settings, took) = each(
     (Service {}, 4.2s),
     (Service { timeout: 60s }, 4.2s),
@@ -62,24 +46,26 @@ test "a service that stays broken ends the calls, with no wait after the last at
   )
 
   var outage = Outage { start: Clock.monotonic() }
-  with grants.Site = edit outage { expect are_dropped_for_503(bandwidth.refresh(settings), ids) }
+  drops = with grants.Site = edit outage { bandwidth.refresh(settings) }
+  expect causes(drops) == Map.of_pairs([(x, bad_answer), (y, bad_answer)])
   expect outage.age() == took and outage.asked_at.size == settings.attempts
 }
 
 test "a deadline that comes between two attempts cancels the refresh" {
-  ids = set_up_campus()
+  (x, y) = set_up_two_calls()
   with grants.Site = Outage { start: Clock.monotonic() } {
     expect tasks.limit_waits(3s, () => bandwidth.refresh()) fails :canceled
   }
 
-  expect ids.all(bandwidth.holds) and bandwidth.take_drops().is_empty()
+  expect [x, y].all(bandwidth.holds) and bandwidth.take_drops().is_empty()
 }
 
 test "an admission doesn't wait for a fault to pass" {
-  _ = set_up_campus()
+  _ = set_up_two_calls()
+  request = over("a", "Z", 100)
   var outage = Outage { start: Clock.monotonic() }
   with grants.Site = edit outage {
-    expect bandwidth.admit(call_on("a")) fails bandwidth.Refusal {
+    expect bandwidth.admit(request) fails bandwidth.Refusal {
       reason: :service_failed(:bad_answer("status 503")),
       ..,
     }
@@ -124,18 +110,18 @@ test "no call is ended if the service works from 4 s on, however it fails until 
   failures: Failures,
   spare: Spare,
 ) {
-  ids = set_up_campus()
+  (x, y) = set_up_two_calls()
   with grants.Site = Restarting { failures, works_from: Clock.monotonic() + 4s - 1ms * spare } {
-    expect bandwidth.refresh().is_empty() and ids.all(bandwidth.holds)
+    expect bandwidth.refresh().is_empty() and [x, y].all(bandwidth.holds)
   }
 }
 
 test "a deadline of just over 6.2 s is enough to notice a dead service, however it fails" (
   failures: Failures,
 ) {
-  ids = set_up_campus()
+  (x, y) = set_up_two_calls()
   with grants.Site = Restarting { failures, works_from: Clock.monotonic() + 1h } {
     drops = tasks.limit_waits(6201ms, () => bandwidth.refresh())
-    expect Set.of(drops.map(drop => drop.id)) == Set.of(ids) and not ids.any(bandwidth.holds)
+    expect Set.of(drops.map(drop => drop.id)) == Set.of([x, y]) and not [x, y].any(bandwidth.holds)
   }
 }

@@ -1,31 +1,16 @@
 // What a refresh makes of a list of links that isn't as it should be.
 
-import bandwidth { CallId, Cause, Drop, Refusal, Request }
+import bandwidth { CallId, Cause, Refusal }
 import grants
-import sim
 import tasks
 import web
+import ./campus { causes, place, set_up_two_calls }
 
 with bandwidth
 
 const a = `{"name":"a","capacity_kbps":1000,"up":true}`
 const b = `{"name":"b","capacity_kbps":1000,"up":true}`
 const spare = `{"name":"spare","capacity_kbps":null,"up":false}`
-
-// Links a and b have 1000 kbps each. Returns a call on each of them.
-fn set_up_campus() -> (CallId, CallId) {
-  sim.set_max_delay(0ms)
-  for link in ["a", "b"] {
-    grants.Site.set_link(link, 1000)
-    grants.Site.set_path(link, "bo", [link])
-  }
-
-  (admit("a"), admit("b"))
-}
-
-fn admit(link: Str) -> CallId {
-  bandwidth.admit(Request { name: "call", from: link, to: "bo", kbps: 100 })
-}
 
 // Has the service give these entries to the next `requests` requests.
 fn answer_with(entries: [Text], requests: Int = 1) {
@@ -38,8 +23,6 @@ fn lists_asked_for() -> Int {
   grants.Site.send.calls.count(sent => sent.args.path == "/links")
 }
 
-fn causes(drops: [Drop]) -> Map<CallId, Cause> { Map.of(drops, drop => (drop.id, drop.cause)) }
-
 fn links() -> List<Text> {
   bandwidth.usage().map(link => {
     "{link.name} {if link.is_up { "up" } else { "down" }}, {link.headroom} of {link.capacity}"
@@ -47,7 +30,7 @@ fn links() -> List<Text> {
 }
 
 test "an odd entry for an unused link ends no call" {
-  (x, y) = set_up_campus()
+  (x, y) = set_up_two_calls()
   answer_with([a, b, spare])
   expect bandwidth.refresh().is_empty() and lists_asked_for() == 1
   expect links() == ["a up, 900 of 1000", "b up, 900 of 1000", "spare down, 0 of 0"]
@@ -55,24 +38,25 @@ test "an odd entry for an unused link ends no call" {
 }
 
 test "an entry with no name is skipped" {
-  _ = set_up_campus()
+  _ = set_up_two_calls()
   answer_with([a, b, `{"capacity_kbps":5,"up":true}`])
   expect bandwidth.refresh().is_empty() and lists_asked_for() == 1
   expect links() == ["a up, 900 of 1000", "b up, 900 of 1000"]
 }
 
 test "an odd entry takes its own link down, until the service reports it again" {
-  (x, y) = set_up_campus()
+  (x, y) = set_up_two_calls()
   grants.Site.set_link("a", 800)
   grants.Site.set_link("b", -1)
   expect causes(bandwidth.refresh()) == Map.of_pairs([(y, Cause.link_down("b"))])
   expect lists_asked_for() == 1 and bandwidth.holds(x)
   expect links() == ["a up, 700 of 800", "b down, 0 of 1000"]
 
-  expect admit("b") fails Refusal { reason: :service_failed(:bad_answer(_)), .. }
+  expect place("b", "Z", 100) fails Refusal { reason: :service_failed(:bad_answer(_)), .. }
 
   grants.Site.set_link("b", 1000)
-  expect bandwidth.holds(admit("b")) and links() == ["a up, 700 of 800", "b up, 900 of 1000"]
+  expect bandwidth.holds(place("b", "Z", 100))
+    and links() == ["a up, 700 of 800", "b up, 900 of 1000"]
 }
 
 // Each way to write a field, and what it says if it's usable.
@@ -146,7 +130,7 @@ test "whatever else is in a usable list, a link goes by its own entries" (
   before: Entries,
   after: Entries,
 ) {
-  (x, y) = set_up_campus()
+  (x, y) = set_up_two_calls()
   entries = before + [Entry.healthy(each(Name.a, Name.b, Name.new))] + after
   answer_with(entries.map(entry => entry.json()))
   drops = bandwidth.refresh()
@@ -176,12 +160,12 @@ test "whatever else is in a usable list, a link goes by its own entries" (
 test "a path is only accepted if each of its entries is wholly usable" (entries: Entries) {
   is_usable = entries.all(entry => entry.is_usable())
   answer_with(entries.map(entry => entry.json()), requests: if is_usable { 1 } else { 3 })
-  _ = admit("a") catch _ {}
+  _ = place("", "X", 100) catch _ {}  // The entries take the place of this path.
   expect is_usable != bandwidth.refusals().any(refusal => refusal.reason is :service_failed(_))
 }
 
 test "an empty list is asked for again" {
-  _ = set_up_campus()
+  _ = set_up_two_calls()
   answer_with([])
   start = Clock.monotonic()
   expect bandwidth.refresh().is_empty() and Clock.monotonic() - start == 2.1s
@@ -189,7 +173,7 @@ test "an empty list is asked for again" {
 }
 
 test "three lists with nothing usable end the calls for a bad answer, and change no link" {
-  (x, y) = set_up_campus()
+  (x, y) = set_up_two_calls()
   answer_with(if each(true, false) { [] } else { [spare] }, requests: 3)
   start = Clock.monotonic()
   drops = bandwidth.refresh()
@@ -199,14 +183,14 @@ test "three lists with nothing usable end the calls for a bad answer, and change
 }
 
 test "a list with one usable entry is believed, even if that says down" {
-  (x, y) = set_up_campus()
+  (x, y) = set_up_two_calls()
   answer_with([`{"name":"a","capacity_kbps":1000,"up":false}`])
   expect causes(bandwidth.refresh())
     == Map.of_pairs([(x, Cause.link_down("a")), (y, Cause.link_down("b"))])
 }
 
 test "a list with no wholly usable entry says nothing of any link" (entries: Entries) {
-  (x, y) = set_up_campus()
+  (x, y) = set_up_two_calls()
   before = links()
   answer_with(entries.filter(entry => not entry.is_usable()).map(entry => entry.json()))
 

@@ -1,35 +1,14 @@
 // A controller that refreshes on a timer, so that its refreshes overlap.
 
-import bandwidth { CallId, Drop, Request }
+import bandwidth { CallId, Drop }
 import grants
-import sim
 import tasks
 import web
+import ./campus { causes, headrooms, over, place, set_up_two_calls }
 
 with bandwidth
 
 const no_answer = bandwidth.Cause.service_failed(:no_answer("no response in time"))
-
-// Links a and b have 1000 kbps each. Returns a call on each of them.
-fn set_up_campus() -> (CallId, CallId) {
-  sim.set_max_delay(0ms)
-  for link in ["a", "b"] {
-    grants.Site.set_link(link, 1000)
-    grants.Site.set_path(link, "bo", [link])
-  }
-
-  (admit("a", 100), admit("b", 100))
-}
-
-fn admit(link: Str, kbps: bandwidth.Kbps) -> CallId {
-  bandwidth.admit(Request { name: "call", from: link, to: "bo", kbps })
-}
-
-fn headrooms() -> List<Int> { bandwidth.usage().map(link => link.headroom) }
-
-fn causes(drops: [Drop]) -> Map<CallId, bandwidth.Cause> {
-  Map.of(drops, drop => (drop.id, drop.cause))
-}
 
 fn starting_at<T: Owned, E>(time: Duration, act: fn() -> T fails E) -> T fails E {
   _ = tasks.sleep(time)
@@ -52,7 +31,7 @@ fn lost_refresh() -> List<Drop> {
 }
 
 test "a lost refresh drops nothing if another got a list while it waited" {
-  (x, y) = set_up_campus()
+  (x, y) = set_up_two_calls()
   (lost, answered) = tasks.all(lost_refresh, () => starting_at(5s, () => bandwidth.refresh()))
 
   expect lost.is_empty() and answered.is_empty()
@@ -60,7 +39,7 @@ test "a lost refresh drops nothing if another got a list while it waited" {
 }
 
 test "a list that overtakes a lost refresh only drops the calls on links that are down" {
-  (x, y) = set_up_campus()
+  (x, y) = set_up_two_calls()
   grants.Site.take_down("a")
   (lost, answered) = tasks.all(lost_refresh, () => starting_at(5s, () => bandwidth.refresh()))
 
@@ -69,11 +48,11 @@ test "a list that overtakes a lost refresh only drops the calls on links that ar
 }
 
 test "a lost refresh that a list overtook still returns the drops that are waiting" {
-  (x, y) = set_up_campus()
+  (x, y) = set_up_two_calls()
   (lost, _) = tasks.all(lost_refresh, () => starting_at(5s, () => {
     expect bandwidth.refresh().is_empty()
     grants.Site.take_down("a")
-    expect admit("a", 1) fails bandwidth.Refusal { .. }
+    expect place("a", "Z", 1) fails bandwidth.Refusal { .. }
   }))
 
   expect causes(lost) == Map.of_pairs([(x, bandwidth.Cause.link_down("a"))])
@@ -81,7 +60,7 @@ test "a lost refresh that a list overtook still returns the drops that are waiti
 }
 
 test "a list spares nothing from a lost refresh that begins after it" {
-  (x, y) = set_up_campus()
+  (x, y) = set_up_two_calls()
   start = Clock.monotonic()
   (_, _, third) = tasks.all(
     () => {
@@ -98,7 +77,7 @@ test "a list spares nothing from a lost refresh that begins after it" {
 }
 
 test "of two refreshes that fail, the one that ends first drops the calls" {
-  (x, y) = set_up_campus()
+  (x, y) = set_up_two_calls()
   grants.Site.fail_after(0, :server_error)
   start = Clock.monotonic()
   ((lost, lost_at), (refused, refused_at)) = tasks.all(
@@ -111,8 +90,8 @@ test "of two refreshes that fail, the one that ends first drops the calls" {
 }
 
 test "an admission during a lost refresh spares only its own call" {
-  (x, y) = set_up_campus()
-  (lost, z) = tasks.all(lost_refresh, () => starting_at(3s, () => admit("a", 50)))
+  (x, y) = set_up_two_calls()
+  (lost, z) = tasks.all(lost_refresh, () => starting_at(3s, () => place("a", "Z", 50)))
 
   expect causes(lost) == Map.of_pairs([(x, no_answer), (y, no_answer)])
   expect bandwidth.holds(z) and headrooms() == [950, 1000]
@@ -139,10 +118,11 @@ data Run { action: Action, began: MonotonicTime, ended: MonotonicTime, calls: Li
 
 fn run(job: Job) -> Run {
   began = Clock.monotonic()
+  request = over("a", "Z", 1)
   service = Slow { lag: 500ms * job.lag, is_working: job.action != :refused_refresh }
   calls: List<CallId> = with grants.Site = service {
     match job.action {
-      :admission => [admit("a", 1)]
+      :admission => [bandwidth.admit(request)]
       :answered_refresh | :refused_refresh => bandwidth.refresh().map(drop => drop.id)
       :lost_refresh => lost_refresh().map(drop => drop.id)
     }
@@ -154,7 +134,7 @@ fn run(job: Job) -> Run {
 test "a failed refresh drops the calls from before it, unless a list arrives while it waits" (
   jobs: Jobs,
 ) {
-  (x, y) = set_up_campus()
+  (x, y) = set_up_two_calls()
   var admitted_at = Map.of([x, y], id => (id, Clock.monotonic()))
 
   // Each job has an offset of its own, so that no two act at the same moment.

@@ -1,27 +1,10 @@
 // Priorities and bumping, through what a controller sees.
 
-import bandwidth { Bump, ByPriority, CallId, Drop, Gone, Priority, Refusal, Request }
+import bandwidth { Bump, ByPriority, Drop, Gone, Priority, Refusal, Request }
 import grants
+import ./campus { by_priority, headrooms, over, place, set_up_empty_links }
 
 with bandwidth
-
-fn set_up_links() {
-  for link in ["a", "b", "c"] { grants.Site.set_link(link, 1000) }
-}
-
-// A request that the service will route over `path`, which is the links' names with spaces between.
-fn over(path: Str, name: Str, kbps: Int, priority: Priority = :normal) -> Request {
-  grants.Site.set_path(name, "bo", path.words().map(link => "{link}"))
-  Request { name, from: name, to: "bo", kbps, priority }
-}
-
-fn place(path: Str, name: Str, kbps: Int, priority: Priority = :normal) -> CallId {
-  bandwidth.admit(over(path, name, kbps, priority))
-}
-
-fn by_priority() -> List<ByPriority> { bandwidth.usage().map(link => link.by_priority) }
-
-fn headrooms() -> List<Int> { bandwidth.usage().map(link => link.headroom) }
 
 fn why_refused(path: Str, name: Str, kbps: Int, priority: Priority = :normal) -> Text {
   _ = place(path, name, kbps, priority) catch refusal { return "{refusal.reason}" }
@@ -43,13 +26,13 @@ test "a call is normal unless it says otherwise" {
 }
 
 test "the service isn't told of a call's priority" {
-  set_up_links()
+  set_up_empty_links()
   for priority in Priority.all { _ = place("a", "X", 1, priority) }
   expect grants.Site.send.calls.map(sent => sent.args.path) == List.filled(4, "/path?from=X&to=bo")
 }
 
 test "a refusal or a drop shows any priority but normal" {
-  set_up_links()
+  set_up_empty_links()
   (priority, shown) = each(
     (Priority.low, ", low priority"),
     (Priority.normal, ""),
@@ -68,7 +51,7 @@ test "a refusal or a drop shows any priority but normal" {
 }
 
 test "each link shows how much each priority has reserved" {
-  set_up_links()
+  set_up_empty_links()
   _ = place("a b", "L", 1, :low)
   _ = place("a", "X", 20)
   high = place("a b a", "H", 150, :high)
@@ -85,7 +68,7 @@ test "each link shows how much each priority has reserved" {
 }
 
 test "an emergency bumps the newest call from a full link, which stays gone" {
-  set_up_links()
+  set_up_empty_links()
   _ = [place("a", "X", 400), place("a", "Y", 400)]
   z = place("a", "Z", 200)
   expect why_refused("a", "N", 100) == "link a has 0 kbps of headroom"
@@ -109,7 +92,7 @@ test "an emergency bumps the newest call from a full link, which stays gone" {
 }
 
 test "a call stays if it fits, although an older one was bumped" {
-  set_up_links()
+  set_up_empty_links()
   ids = [place("a", "X", 300), place("a", "Y", 600), place("a", "Z", 100)]
   _ = place("a", "E", 500, :emergency)
   expect take_bumps() == ["Y off a for E"]
@@ -117,7 +100,7 @@ test "a call stays if it fits, although an older one was bumped" {
 }
 
 test "the lowest priority goes first, and equals never bump each other" {
-  set_up_links()
+  set_up_empty_links()
   _ = [place("a", "L", 300, :low), place("a", "X", 400)]
   h = place("a", "H", 300, :high)
   e = place("a", "E", 200, :emergency)
@@ -130,21 +113,21 @@ test "the lowest priority goes first, and equals never bump each other" {
 }
 
 test "a refused call bumps nobody, and is told what the link would have had for it" {
-  set_up_links()
+  set_up_empty_links()
   ids = [place("a", "X", 1000), place("b", "E", 700, :emergency), place("b", "Y", 300)]
   expect why_refused("a b", "F", 400, :emergency) == "link b has 300 kbps of headroom"
   expect ids.all(bandwidth.holds) and take_bumps().is_empty() and headrooms() == [0, 0]
 }
 
 test "a bumped call frees all of its path, and its drop goes by the order of its own" {
-  set_up_links()
+  set_up_empty_links()
   _ = [place("a", "X", 500), place("b", "Y", 500), place("c b a", "Z", 500)]
   _ = place("a b", "E", 300, :emergency)
   expect take_bumps() == ["Z off b for E"] and headrooms() == [200, 200, 1000]
 }
 
 test "a call brings its own links within a lowered capacity, and no others" {
-  set_up_links()
+  set_up_empty_links()
   x = place("a b", "X", 400)
   _ = [place("a", "Y", 400), place("a", "Z", 200)]
   grants.Site.set_link("a", 500)
@@ -157,7 +140,7 @@ test "a call brings its own links within a lowered capacity, and no others" {
 }
 
 test "a ringing call bumps at once, and can be bumped" {
-  set_up_links()
+  set_up_empty_links()
   _ = place("a", "X", 500)
   y = bandwidth.reserve(over("a b a", "Y", 250))
   h = bandwidth.reserve(over("a", "H", 100, :high)) catch refusal {
@@ -172,7 +155,7 @@ test "a ringing call bumps at once, and can be bumped" {
 }
 
 test "no priority saves a call from a link that's down or a service that has failed" {
-  set_up_links()
+  set_up_empty_links()
   x = place("a", "X", 900)
   grants.Site.take_down("b")
   expect why_refused("a b", "E", 200, :emergency) == "link b is down" and bandwidth.holds(x)
@@ -186,14 +169,14 @@ test "no priority saves a call from a link that's down or a service that has fai
 }
 
 test "a drop names a link that was only filled by a call that was considered later" {
-  set_up_links()
+  set_up_empty_links()
   _ = [place("a b", "X", 500), place("a", "Y", 300), place("b", "H", 400, :high)]
   _ = place("a b", "E", 300, :emergency)
   expect take_bumps() == ["X off a for E"] and headrooms() == [400, 300]
 }
 
 test "a link that's crossed twice counts twice, for either call" {
-  set_up_links()
+  set_up_empty_links()
   _ = [place("a", "X", 400), place("b", "Y", 700), place("a b a", "Z", 300)]
   _ = place("b a", "E", 100, :emergency)
   expect take_bumps() == ["Z off a for E"]
@@ -204,7 +187,7 @@ test "a link that's crossed twice counts twice, for either call" {
 }
 
 test "the newest call is the one to go, however others have come and gone" {
-  set_up_links()
+  set_up_empty_links()
   first = place("a", "W", 250)
   _ = [place("a", "X", 250), place("a", "Y", 250), place("a", "Z", 250)]
   bandwidth.release(first)

@@ -6,11 +6,12 @@ import grants
 import sim
 import tasks
 import web
+import ./campus { try_change }
 
 with bandwidth
 
 // Two paths that cross the same links in opposite orders, with room for two calls.
-fn set_up_campus() {
+fn set_up_room_for_two() {
   grants.Site.set_link("wide", 1000)
   grants.Site.set_link("narrow", 250)
   grants.Site.set_path("0", "bo", ["wide", "narrow"])
@@ -32,7 +33,7 @@ fn try_with_priority(caller: Int, priority: Priority) -> CallId? {
 fn has_exactly(calls: Int) -> Bool { bandwidth.usage().all(link => link.reserved == 100 * calls) }
 
 test "callers who race for the last room get exactly what there is" {
-  set_up_campus()
+  set_up_room_for_two()
   ids = simulate(only: [], () => tasks.map_index(4, try_call)).filter_map(id => id)
   expect ids.size == 2 and has_exactly(2)
   expect bandwidth.refusals().map(refusal => "{refusal.reason}")
@@ -40,7 +41,7 @@ test "callers who race for the last room get exactly what there is" {
 }
 
 test "however callers race for a full link, the highest two end up with it" {
-  set_up_campus()
+  set_up_room_for_two()
   lows = [bandwidth.admit(request(0, :low)), bandwidth.admit(request(1, :low))]
   priorities: List<Priority> = [:low, :normal, :high, :emergency]
   ids = simulate(
@@ -58,21 +59,16 @@ test "however callers race for a full link, the highest two end up with it" {
   expect lows.all(id => drops.any(drop => drop.id == id and drop.cause is :bumped(_)))
 }
 
-fn try_change(id: CallId, kbps: Int) -> Bool {
-  bandwidth.change_bandwidth(id, kbps) catch _ { return false }
-  true
-}
-
 test "of the cores whose calls grow into the last room at once, only one gets it" {
-  set_up_campus()
+  set_up_room_for_two()
   ids = [bandwidth.admit(request(0)), bandwidth.admit(request(1))]
-  made = simulate(only: [], () => cores.map(ids, id => try_change(id, 150)))
+  made = simulate(only: [], () => cores.map(ids, id => try_change(id, 150) == "made"))
   expect made.count(is_made => is_made) == 1 and ids.all(bandwidth.holds)
   expect bandwidth.usage().all(link => link.reserved == 250)
 }
 
 test "a change that races with an admission and a release leaves nothing behind" {
-  set_up_campus()
+  set_up_room_for_two()
   first = bandwidth.admit(request(0))
   (_, second, is_freed) = simulate(
     only: [],
@@ -87,7 +83,7 @@ test "a change that races with an admission and a release leaves nothing behind"
 }
 
 test "of the cores that release one call at once, only one frees it" {
-  set_up_campus()
+  set_up_room_for_two()
   id = bandwidth.admit(request(0))
   _ = bandwidth.admit(request(1))
   freed = simulate(only: [], () => cores.map([id, id, id], each => bandwidth.release(each)))
@@ -95,7 +91,7 @@ test "of the cores that release one call at once, only one frees it" {
 }
 
 test "of the tasks that ask for drops at once, just one is told of each" {
-  set_up_campus()
+  set_up_room_for_two()
   ids = [bandwidth.admit(request(0)), bandwidth.admit(request(1))]
   if each(true, false) { grants.Site.take_down("narrow") } else { grants.Site.fail_after(0) }
   drops = simulate(only: [], () => tasks.map_index(3, task => if task == 0 {
@@ -109,7 +105,7 @@ test "of the tasks that ask for drops at once, just one is told of each" {
 }
 
 test "whatever fails, each call is either held in full or reported as dropped" {
-  set_up_campus()
+  set_up_room_for_two()
   first = bandwidth.admit(request(0))
   (later, drops, _) = simulate(
     () => tasks.all(
@@ -148,7 +144,7 @@ SlowAnswers is grants.Site {
 }
 
 test "a slow answer doesn't admit a call onto a link that has since gone down or shrunk" {
-  set_up_campus()
+  set_up_room_for_two()
   is_down = each(true, false)
   (id, _) = tasks.all(
     () => with grants.Site = SlowAnswers {} { try_call(0) },
@@ -165,7 +161,7 @@ test "a slow answer doesn't admit a call onto a link that has since gone down or
 }
 
 test "a call bumps those that are held when its answer arrives" {
-  set_up_campus()
+  set_up_room_for_two()
   ended = bandwidth.admit(request(0, :low))
   kept = bandwidth.admit(request(1))
   (urgent, later) = tasks.all(
@@ -183,13 +179,13 @@ test "a call bumps those that are held when its answer arrives" {
 }
 
 test "an admission counts a change that was made while its answer was awaited" {
-  set_up_campus()
+  set_up_room_for_two()
   first = bandwidth.admit(request(0))
   (second, is_made) = tasks.all(
     () => with grants.Site = SlowAnswers {} { try_call(1) },
     () => {
       _ = tasks.sleep(500ms)
-      try_change(first, 200)
+      try_change(first, 200) == "made"
     },
   )
 
@@ -208,7 +204,7 @@ fn during_slow_refresh<T: Owned>(overtake: fn() -> T) -> (List<Drop>, T) {
 }
 
 test "a slow list of links doesn't undo newer bad news" {
-  set_up_campus()
+  set_up_room_for_two()
   is_down = each(true, false)
   (_, id) = during_slow_refresh(() => {
     if is_down { grants.Site.take_down("narrow") } else { grants.Site.set_link("narrow", 99) }
@@ -221,7 +217,7 @@ test "a slow list of links doesn't undo newer bad news" {
 }
 
 test "a link that's first reported while a refresh waits isn't taken to be down" {
-  set_up_campus()
+  set_up_room_for_two()
   (drops, id) = during_slow_refresh(() => {
     grants.Site.set_link("new", 100)
     grants.Site.set_path("0", "bo", ["new"])
@@ -233,7 +229,7 @@ test "a link that's first reported while a refresh waits isn't taken to be down"
 }
 
 test "an unanswered refresh spares the call that was admitted while it waited" {
-  set_up_campus()
+  set_up_room_for_two()
   earlier = bandwidth.admit(request(0))
   grants.Site.fail_after(0, :hang_up)
   (drops, later) = during_slow_refresh(() => {
@@ -246,10 +242,10 @@ test "an unanswered refresh spares the call that was admitted while it waited" {
 }
 
 test "an unanswered refresh doesn't spare a call that was changed while it waited" {
-  set_up_campus()
+  set_up_room_for_two()
   id = bandwidth.admit(request(0))
   grants.Site.fail_after(0, :hang_up)
-  (drops, is_made) = during_slow_refresh(() => try_change(id, 64))
+  (drops, is_made) = during_slow_refresh(() => try_change(id, 64) == "made")
   expect is_made and drops.map(drop => (drop.id, drop.request.kbps)) == [(id, 64)]
   expect has_exactly(0)
 }
