@@ -5,32 +5,16 @@ import grants
 import tasks
 import web
 import ./campus { causes, over, set_up_two_calls }
+import ./faults { Fate, unreliable }
 
 with bandwidth
 
 const bad_answer = bandwidth.Cause.service_failed(:bad_answer("status 503"))
 
-// Gives `fault` to each request until `lasts` is over, and passes the rest on to the fake service.
-type Outage {
-  fault: web.SendResult = web.reply(503),
-  lasts: Duration = forever,
-  start: MonotonicTime,
-  asked_at: List<Duration> = [],
-}
-
-fn Outage.age(self) -> Duration { Clock.monotonic() - @start }
-
-Outage is grants.Site {
-  fn send(edit self, service: Str, path: Str, request: web.Request) -> grants.Site.send {
-    @asked_at.push(@age())
-    if @age() < @lasts { :ok(@fault) } else { grants.Site.send(service, path, request) }
-  }
-}
-
 test "a fault of 3 s ends no call" {
   (x, y) = set_up_two_calls()
   fault = each(web.reply(503), :lost(:no_response), web.reply(429, "", [("retry-after", "1")]))
-  var outage = Outage { fault, lasts: 3s, start: Clock.monotonic() }
+  var outage = unreliable([:failure(fault, 0s)], lasts: 3s)
   with grants.Site = edit outage { expect bandwidth.refresh().is_empty() }
   expect outage.asked_at == [0s, 2.1s, 4.2s] and [x, y].all(bandwidth.holds)
 }
@@ -45,7 +29,7 @@ test "a service that stays broken ends the calls, with no wait after the last at
     (Service { attempts: 1 }, 0s),
   )
 
-  var outage = Outage { start: Clock.monotonic() }
+  var outage = unreliable([:failure(web.reply(503), 0s)])
   drops = with grants.Site = edit outage { bandwidth.refresh(settings) }
   expect causes(drops) == Map.of_pairs([(x, bad_answer), (y, bad_answer)])
   expect outage.age() == took and outage.asked_at.size == settings.attempts
@@ -53,7 +37,7 @@ test "a service that stays broken ends the calls, with no wait after the last at
 
 test "a deadline that comes between two attempts cancels the refresh" {
   (x, y) = set_up_two_calls()
-  with grants.Site = Outage { start: Clock.monotonic() } {
+  with grants.Site = unreliable([:failure(web.reply(503), 0s)]) {
     expect tasks.limit_waits(3s, () => bandwidth.refresh()) fails :canceled
   }
 
@@ -63,7 +47,7 @@ test "a deadline that comes between two attempts cancels the refresh" {
 test "an admission doesn't wait for a fault to pass" {
   _ = set_up_two_calls()
   request = over("a", "Z", 100)
-  var outage = Outage { start: Clock.monotonic() }
+  var outage = unreliable([:failure(web.reply(503), 0s)])
   with grants.Site = edit outage {
     expect bandwidth.admit(request) fails bandwidth.Refusal {
       reason: :service_failed(:bad_answer("status 503")),
@@ -91,16 +75,8 @@ fn Failure.outcome(self) -> web.SendResult {
 // How each of three requests would fail, and how long that would take.
 type Failures = [(Failure, Milliseconds); 3]
 
-// Fails in these ways until `works_from`, and passes later requests on to the fake service.
-type Restarting { failures: Failures, works_from: MonotonicTime, requests: Size = 0 }
-
-Restarting is grants.Site {
-  fn send(edit self, service: Str, path: Str, request: web.Request) -> grants.Site.send {
-    if Clock.monotonic() >= @works_from { return grants.Site.send(service, path, request) }
-    (failure, lag) = @failures[@requests]
-    @requests += 1
-    if tasks.sleep(1ms * lag) is :woke { :ok(failure.outcome()) } else { :ok(:timed_out) }
-  }
+fn fates_of(failures: Failures) -> List<Fate> {
+  failures.map(((failure, lag)) => Fate.failure(failure.outcome(), 1ms * lag))
 }
 
 // How many milliseconds before the 4 s are up the service is back.
@@ -111,7 +87,7 @@ test "no call is ended if the service works from 4 s on, however it fails until 
   spare: Spare,
 ) {
   (x, y) = set_up_two_calls()
-  with grants.Site = Restarting { failures, works_from: Clock.monotonic() + 4s - 1ms * spare } {
+  with grants.Site = unreliable(fates_of(failures), lasts: 4s - 1ms * spare) {
     expect bandwidth.refresh().is_empty() and [x, y].all(bandwidth.holds)
   }
 }
@@ -120,7 +96,7 @@ test "a deadline of just over 6.2 s is enough to notice a dead service, however 
   failures: Failures,
 ) {
   (x, y) = set_up_two_calls()
-  with grants.Site = Restarting { failures, works_from: Clock.monotonic() + 1h } {
+  with grants.Site = unreliable(fates_of(failures)) {
     drops = tasks.limit_waits(6201ms, () => bandwidth.refresh())
     expect Set.of(drops.map(drop => drop.id)) == Set.of([x, y]) and not [x, y].any(bandwidth.holds)
   }

@@ -5,29 +5,15 @@ import grants
 import tasks
 import web
 import ./campus { causes, headrooms, over, place, set_up_two_calls }
+import ./faults { Fate, starting_at, unreliable }
 
 with bandwidth
 
 const no_answer = bandwidth.Cause.service_failed(:no_answer("no response in time"))
 
-fn starting_at<T: Owned, E>(time: Duration, act: fn() -> T fails E) -> T fails E {
-  _ = tasks.sleep(time)
-  act()
-}
-
-// Loses every request.
-type Lost {}
-
-Lost is grants.Site {
-  fn send(self, _service: Str, _path: Str, request: web.Request) -> grants.Site.send {
-    _ = tasks.sleep(request.timeout else forever)
-    :ok(:timed_out)
-  }
-}
-
 // It ends after 6.2s.
 fn lost_refresh() -> List<Drop> {
-  with grants.Site = Lost {} { bandwidth.refresh() }
+  with grants.Site = unreliable([:lost]) { bandwidth.refresh() }
 }
 
 test "a lost refresh drops nothing if another got a list while it waited" {
@@ -97,16 +83,6 @@ test "an admission during a lost refresh spares only its own call" {
   expect bandwidth.holds(z) and headrooms() == [950, 1000]
 }
 
-// Takes this long over each request, and then passes it on to the fake service or gives a 503.
-type Slow { lag: Duration, is_working: Bool }
-
-Slow is grants.Site {
-  fn send(self, service: Str, path: Str, request: web.Request) -> grants.Site.send {
-    _ = tasks.sleep(@lag)
-    if @is_working { grants.Site.send(service, path, request) } else { :ok(web.reply(503)) }
-  }
-}
-
 type Action = admission | answered_refresh | refused_refresh | lost_refresh
 
 // `start` and `lag` are in halves of a second.
@@ -119,12 +95,17 @@ data Run { action: Action, began: MonotonicTime, ended: MonotonicTime, calls: Li
 fn run(job: Job) -> Run {
   began = Clock.monotonic()
   request = over("a", "Z", 1)
-  service = Slow { lag: 500ms * job.lag, is_working: job.action != :refused_refresh }
-  calls: List<CallId> = with grants.Site = service {
-    match job.action {
-      :admission => [bandwidth.admit(request)]
-      :answered_refresh | :refused_refresh => bandwidth.refresh().map(drop => drop.id)
-      :lost_refresh => lost_refresh().map(drop => drop.id)
+  fate: Fate = match job.action {
+    :admission | :answered_refresh => :slow_request(500ms * job.lag)
+    :refused_refresh => :failure(web.reply(503), 500ms * job.lag)
+    :lost_refresh => :lost
+  }
+
+  calls: List<CallId> = with grants.Site = unreliable([fate]) {
+    if job.action == :admission {
+      [bandwidth.admit(request)]
+    } else {
+      bandwidth.refresh().map(drop => drop.id)
     }
   }
 

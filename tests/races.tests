@@ -5,8 +5,8 @@ import cores
 import grants
 import sim
 import tasks
-import web
 import ./campus { try_change }
+import ./faults { starting_at, unreliable }
 
 with bandwidth
 
@@ -132,28 +132,33 @@ test "whatever fails, each call is either held in full or reported as dropped" {
   expect has_exactly(0)
 }
 
-// Passes requests on to the fake service at once, but holds up each answer for a second.
-type SlowAnswers {}
+// Calls `overtake` while the answer to a caller is on its way, and returns what each of them did.
+fn during_slow_call<T: Owned, E>(
+  caller: Int,
+  priority: Priority,
+  overtake: fn() -> T fails E,
+) -> (CallId?, T) {
+  tasks.all(
+    () => with grants.Site = unreliable([:slow_answer(1s)]) { try_with_priority(caller, priority) },
+    () => starting_at(500ms, overtake),
+  )
+}
 
-SlowAnswers is grants.Site {
-  fn send(self, service: Str, path: Str, request: web.Request) -> grants.Site.send {
-    answer = grants.Site.send(service, path, request)
-    _ = tasks.sleep(1s)
-    answer
-  }
+// The same, for the answer to a refresh.
+fn during_slow_refresh<T: Owned>(overtake: fn() -> T) -> (List<Drop>, T) {
+  tasks.all(
+    () => with grants.Site = unreliable([:slow_answer(1s)]) { bandwidth.refresh() },
+    () => starting_at(500ms, overtake),
+  )
 }
 
 test "a slow answer doesn't admit a call onto a link that has since gone down or shrunk" {
   set_up_room_for_two()
   is_down = each(true, false)
-  (id, _) = tasks.all(
-    () => with grants.Site = SlowAnswers {} { try_call(0) },
-    () => {
-      _ = tasks.sleep(500ms)
-      if is_down { grants.Site.take_down("narrow") } else { grants.Site.set_link("narrow", 99) }
-      bandwidth.refresh()
-    },
-  )
+  (id, _) = during_slow_call(0, :normal, () => {
+    if is_down { grants.Site.take_down("narrow") } else { grants.Site.set_link("narrow", 99) }
+    bandwidth.refresh()
+  })
 
   expect id is none and has_exactly(0)
   expect bandwidth.refusals().map(refusal => "{refusal.reason}")
@@ -164,14 +169,10 @@ test "a call bumps those that are held when its answer arrives" {
   set_up_room_for_two()
   ended = bandwidth.admit(request(0, :low))
   kept = bandwidth.admit(request(1))
-  (urgent, later) = tasks.all(
-    () => with grants.Site = SlowAnswers {} { try_with_priority(2, :emergency) },
-    () => {
-      _ = tasks.sleep(500ms)
-      bandwidth.release(ended)
-      bandwidth.admit(request(3))
-    },
-  )
+  (urgent, later) = during_slow_call(2, :emergency, () => {
+    bandwidth.release(ended)
+    bandwidth.admit(request(3))
+  })
 
   drops = bandwidth.take_drops()
   expect drops.map(drop => drop.id) == [later] and bandwidth.holds(kept) and has_exactly(2)
@@ -181,26 +182,9 @@ test "a call bumps those that are held when its answer arrives" {
 test "an admission counts a change that was made while its answer was awaited" {
   set_up_room_for_two()
   first = bandwidth.admit(request(0))
-  (second, is_made) = tasks.all(
-    () => with grants.Site = SlowAnswers {} { try_call(1) },
-    () => {
-      _ = tasks.sleep(500ms)
-      try_change(first, 200) == "made"
-    },
-  )
+  (second, is_made) = during_slow_call(1, :normal, () => try_change(first, 200) == "made")
 
   expect is_made and second is none and has_exactly(2)
-}
-
-// Calls `overtake` while a refresh waits for its answer, and returns what each of them did.
-fn during_slow_refresh<T: Owned>(overtake: fn() -> T) -> (List<Drop>, T) {
-  tasks.all(
-    () => with grants.Site = SlowAnswers {} { bandwidth.refresh() },
-    () => {
-      _ = tasks.sleep(500ms)
-      overtake()
-    },
-  )
 }
 
 test "a slow list of links doesn't undo newer bad news" {
