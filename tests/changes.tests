@@ -2,7 +2,9 @@
 
 import bandwidth { ByPriority, Drop, Refusal, Shortage }
 import grants
-import ./campus { by_priority, headrooms, over, place, set_up_empty_links, try_change }
+import ./campus {
+  by_priority, headrooms, over, place, set_up_empty_links, set_up_two_calls, try_change,
+}
 
 with bandwidth
 
@@ -45,6 +47,19 @@ test "a changed call keeps its place in the order of admission" {
   _ = place("a", "E", 300, :emergency)
   expect bandwidth.take_drops().map(drop => drop.id) == [y]
   expect bandwidth.holds(x) and headrooms() == [200]
+}
+
+test "a call that got in by bumping can be changed, and then bumped in its turn" {
+  (x, _) = set_up_two_calls()
+  l = place("a", "L", 900, :low)
+  n = place("a", "N", 500)
+  expect bandwidth.take_drops().map(drop => drop.id) == [l]
+
+  m = place("a", "M", 300)
+  expect try_change(n, 600) == "made" and headrooms() == [0, 900]
+  _ = place("a", "H", 400, :high)
+  expect bandwidth.take_drops().map(drop => drop.id) == [n]
+  expect [x, m].all(bandwidth.holds) and headrooms() == [200, 900]
 }
 
 test "a call can shrink on a link that stays over its capacity" {

@@ -1,15 +1,15 @@
 // A refresh outlasts a short fault of the service, and still notices one that lasts.
 
-import bandwidth { Service }
+import bandwidth { Bump, Cause, Service }
 import grants
 import tasks
 import web
-import ./campus { causes, over, set_up_two_calls }
-import ./faults { Fate, unreliable }
+import ./campus { causes, headrooms, over, place, set_up_two_calls }
+import ./faults { Fate, starting_at, unreliable }
 
 with bandwidth
 
-const bad_answer = bandwidth.Cause.service_failed(:bad_answer("status 503"))
+const bad_answer = Cause.service_failed(:bad_answer("status 503"))
 
 test "a fault of 3 s ends no call" {
   (x, y) = set_up_two_calls()
@@ -33,6 +33,53 @@ test "a service that stays broken ends the calls, with no wait after the last at
   drops = with grants.Site = edit outage { bandwidth.refresh(settings) }
   expect causes(drops) == Map.of_pairs([(x, bad_answer), (y, bad_answer)])
   expect outage.age() == took and outage.asked_at.size == settings.attempts
+}
+
+test "the drops give the trouble of the last attempt" {
+  (x, y) = set_up_two_calls()
+  var outage = unreliable([
+    :failure(:lost(:no_response), 0s),
+    :failure(web.reply(503), 0s),
+    :failure(web.reply(200, `{"links":[]}`), 0s),
+  ])
+
+  drops = with grants.Site = edit outage { bandwidth.refresh() }
+  cause = Cause.service_failed(:bad_answer("the list of links is empty"))
+  expect causes(drops) == Map.of_pairs([(x, cause), (y, cause)]) and outage.age() == 4.2s
+  expect "{cause}" == "the link-status service gave a bad answer: the list of links is empty"
+}
+
+test "under a grant of one request, a refresh waits once and then gives that request's trouble" {
+  (x, y) = set_up_two_calls()
+  var outage = unreliable([:failure(web.reply(503), 0s), :failure(:not_sent(:not_granted), 0s)])
+  drops = with grants.Site = edit outage { bandwidth.refresh() }
+  expect causes(drops) == Map.of_pairs([(x, bad_answer), (y, bad_answer)]) and outage.age() == 2.1s
+}
+
+test "a refresh that gives up returns a bump from while it waited, and spares the new call" {
+  (x, y) = set_up_two_calls()
+  request = over("a", "E", 950, :emergency)
+  start = Clock.monotonic()
+  (drops, e) = tasks.all(
+    () => with grants.Site = unreliable([:failure(web.reply(503), 0s)]) { bandwidth.refresh() },
+    () => starting_at(1s, () => bandwidth.admit(request)),
+  )
+
+  bumped = Cause.bumped(Bump { id: e, request, link: "a" })
+  expect causes(drops) == Map.of_pairs([(x, bumped), (y, bad_answer)])
+  expect Clock.monotonic() - start == 4.2s and bandwidth.holds(e) and headrooms() == [50, 1000]
+}
+
+test "a call on no links outlasts every link, but not the service" {
+  (x, y) = set_up_two_calls()
+  z = place("", "Z", 100)
+  for link in ["a", "b"] { grants.Site.take_down(link) }
+  expect causes(bandwidth.refresh())
+    == Map.of_pairs([(x, Cause.link_down("a")), (y, Cause.link_down("b"))])
+  expect bandwidth.holds(z)
+
+  grants.Site.fail_after(0, :server_error)
+  expect causes(bandwidth.refresh()) == Map.of_pairs([(z, bad_answer)])
 }
 
 test "a deadline that comes between two attempts cancels the refresh" {

@@ -59,6 +59,14 @@ test "an odd entry takes its own link down, until the service reports it again" 
     and links() == ["a up, 700 of 800", "b up, 900 of 1000"]
 }
 
+test "a link with both a healthy and an odd entry is down, whichever comes first" {
+  (x, y) = set_up_two_calls()
+  odd = `{"name":"b","capacity_kbps":500,"up":"yes"}`
+  if each(true, false) { answer_with([odd, a, b]) } else { answer_with([a, b, odd]) }
+  expect causes(bandwidth.refresh()) == Map.of_pairs([(y, Cause.link_down("b"))])
+  expect bandwidth.holds(x) and links() == ["a up, 900 of 1000", "b down, 0 of 1000"]
+}
+
 // Each way to write a field, and what it says if it's usable.
 table Name | json: Str               | link: Str? {
   a        | `"name":"a"`            | "a"

@@ -1,8 +1,10 @@
 // Priorities and bumping, through what a controller sees.
 
-import bandwidth { Bump, ByPriority, Drop, Gone, Priority, Refusal, Request }
+import bandwidth { Bump, ByPriority, Cause, Drop, Gone, Priority, Refusal, Request }
 import grants
-import ./campus { by_priority, headrooms, over, place, set_up_empty_links }
+import ./campus {
+  by_priority, causes, headrooms, over, place, set_up_empty_links, set_up_two_calls,
+}
 
 with bandwidth
 
@@ -193,6 +195,19 @@ test "the newest call is the one to go, however others have come and gone" {
   bandwidth.release(first)
   _ = place("a", "E", 500, :emergency)
   expect take_bumps() == ["Z off a for E"]
+}
+
+test "the calls that were dropped with a link count for nothing in a bump once it's back" {
+  (x, _) = set_up_two_calls()
+  p = place("a", "P", 900, :low)
+  grants.Site.take_down("a")
+  expect causes(bandwidth.refresh()) == Map.of([x, p], id => (id, Cause.link_down("a")))
+
+  grants.Site.bring_up("a")
+  _ = place("a", "R", 600)
+  _ = place("a", "S", 400)
+  _ = place("a", "E", 300, :emergency)
+  expect take_bumps() == ["S off a for E"] and headrooms() == [100, 900]
 }
 
 test "the largest calls can bump and be bumped" {
