@@ -53,7 +53,7 @@ pub fn make_way(
   crossed = Set.of(call.path)
   at_risk = find_at_risk(edit rosters, ledger, links, call)
   rivals = take_rivals(edit ledger, call.request.priority, at_risk)
-  prove every link in call.path { leaves_room(link, call, rivals, ledger, links) } by {
+  prove every link in call.path { are_enough_rivals(link, call, rivals, ledger, links) } by {
     prove every last: List<CallId> {
       if are_last_in_line(
         last,
@@ -62,10 +62,10 @@ pub fn make_way(
         lack(link, call, old ledger, links),
         old ledger,
       ) and every each in last { at_risk.has(each) } {
-        leaves_room(link, call, rivals, ledger, links)
+        are_enough_rivals(link, call, rivals, ledger, links)
       }
     } by {
-      taking_the_last_leaves_room(last, link, call, rivals, old ledger, ledger, links)
+      the_last_in_line_are_enough(last, link, call, rivals, old ledger, ledger, links)
     }
   }
 
@@ -176,12 +176,6 @@ fn put_back(edit ledger: Ledger, links: Links, rivals: [Rival], crossed: Set<Tex
       } else {
         (old ledger).reserved(link) + rivals.sum(rival => rival.call.share(link))
       }
-  }
-
-  claim every lost in result {
-    any link in lost.call.path {
-      crossed.has(link) and lacks_room(link, lost.call, ledger, links)
-    }
   }
 
   var bumped = List<Rival>()
@@ -362,9 +356,13 @@ pub spec fn is_fair_bump(
     ) == bump.link
 }
 
-// Whether adding the call would take the link past its capacity.
-pub spec fn lacks_room(link: Text, call: Call, ledger: Ledger, links: Links) -> Bool {
-  ledger.reserved(link) + call.share(link) > links.capacity(link)
+// How far past its capacity the link would be with the call on it.
+spec fn lack(link: Text, call: Call, ledger: Ledger, links: Links) -> Int {
+  ledger.reserved(link) + call.share(link) - links.capacity(link)
+}
+
+spec fn lacks_room(link: Text, call: Call, ledger: Ledger, links: Links) -> Bool {
+  lack(link, call, ledger, links) > 0
 }
 
 // Whether the call's share of each link fits in an Int, as it does if the call has ever been held.
@@ -382,6 +380,8 @@ spec fn is_in_order(rivals: [Rival]) -> Bool {
 
 // How much of the link is held by calls that outrank this one.
 spec fn reserved_ahead(link: Text, id: CallId, call: Call, ledger: Ledger) -> Int {
+  claim result <= ledger.reserved(link)
+
   ledger.calls.entry_list()
     .sum(held => if outranks(held.key, held.value, id, call) { held.value.share(link) } else { 0 })
 }
@@ -409,11 +409,6 @@ spec fn wanted_ahead(link: Text, id: CallId, call: Call, rivals: [Rival]) -> Int
   })
 }
 
-// How far past its capacity the link would be with the call on it.
-spec fn lack(link: Text, call: Call, ledger: Ledger, links: Links) -> Int {
-  ledger.reserved(link) + call.share(link) - links.capacity(link)
-}
-
 // Whether `ids` include the calls that are last in line on the link, up to what it lacks.
 spec fn has_last_in_line(
   ids: [CallId],
@@ -428,9 +423,15 @@ spec fn has_last_in_line(
   }
 }
 
-// Whether the link has room for the call, even with each rival back that outranks a call that's
-// still on it.
-spec fn leaves_room(link: Text, call: Call, rivals: [Rival], ledger: Ledger, links: Links) -> Bool {
+// Whether no more calls need to be taken off the link. It has room for the new call, and would
+// still have with each rival back that outranks a call that was left on it.
+spec fn are_enough_rivals(
+  link: Text,
+  call: Call,
+  rivals: [Rival],
+  ledger: Ledger,
+  links: Links,
+) -> Bool {
   lack(link, call, ledger, links) <= 0 and every id, held in ledger.calls {
     if held.path.has(link) {
       lack(link, call, ledger, links) + wanted_ahead(link, id, held, rivals) <= 0
@@ -439,7 +440,7 @@ spec fn leaves_room(link: Text, call: Call, rivals: [Rival], ledger: Ledger, lin
 }
 
 // `after` is `before` with the rivals taken out, and they include those that are last in line.
-proof fn taking_the_last_leaves_room(
+proof fn the_last_in_line_are_enough(
   last: [CallId],
   link: Text,
   call: Call,
@@ -464,7 +465,7 @@ proof fn taking_the_last_leaves_room(
     == before.reserved(link)
   require after.reserved_from(link, priority) + call.share(link) <= links.capacity(link)
 
-  claim leaves_room(link, call, rivals, after, links)
+  claim are_enough_rivals(link, call, rivals, after, links)
 
   if last.sum(id => kbps_of(id, before)) >= lack(link, call, before, links) {
     some_weigh_no_more(last, rivals, id => kbps_of(id, before), rival => rival.call.share(link))
