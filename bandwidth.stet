@@ -28,7 +28,7 @@ pub type Cause = outcomes.Cause
 pub type Bump = outcomes.Bump
 pub type Gone = outcomes.Gone
 pub type NotChanged = outcomes.NotChanged
-pub type LinkUse = state.LinkUse
+pub type LinkUse = outcomes.LinkUse
 pub type ByPriority = ledger.ByPriority
 
 // Callers have no use for these, but Network's internal operations mention them.

@@ -1,7 +1,7 @@
-// Why a call was refused, dropped or not changed, for controllers to match on and for operators to
-// read.
+// The package's results, for controllers to match on and for operators to read: why a call was
+// refused, dropped or not changed, and how each link is used.
 
-import ./ledger { CallId, Request }
+import ./ledger { ByPriority, CallId, Request }
 
 // `headroom` is what the link would have had left for the call, with every call of lower priority
 // gone. For a change, it's what the link had left for the extra bandwidth, with every call still on
@@ -34,6 +34,17 @@ pub data Gone { id: CallId }
 // Why a call's bandwidth wasn't changed. `gone` means that it has been released, dropped or bumped.
 // `no_room` is about the first link of its path that couldn't carry the extra bandwidth.
 pub type NotChanged = gone | no_room(Shortage)
+
+// What an operator sees of a link, in kilobits a second. `headroom` is 0 if the link is down, and
+// negative if its capacity has been lowered below its use. `by_priority` adds up to `reserved`.
+pub data LinkUse {
+  name: Text,
+  is_up: Bool,
+  capacity: Int,
+  reserved: Int,
+  headroom: Int,
+  by_priority: ByPriority,
+}
 
 pub Trouble is Shown {
   fn text(self) -> Text {

@@ -6,26 +6,10 @@ pub module
 must only panic explicitly
 
 import ./bumping
-import ./ledger { Call, CallId, Kbps, Ledger, Request, load }
+import ./ledger { Amount, Call, CallId, Kbps, Ledger, Priority, Request, load }
 import ./links { Links, Listing, Report, Tick }
-import ./outcomes { Cause, Drop, NotChanged, Reason, Refusal, Shortage, Trouble }
+import ./outcomes { Cause, Drop, LinkUse, NotChanged, Reason, Refusal, Shortage, Trouble }
 import ./rosters { Rosters }
-
-// LinkUse mentions these.
-pub type Priority = ledger.Priority
-pub type Amount = ledger.Amount
-pub type ByPriority = ledger.ByPriority
-
-// What an operator sees of a link, in kilobits a second. `headroom` is 0 if the link is down, and
-// negative if its capacity has been lowered below its use. `by_priority` adds up to `reserved`.
-pub data LinkUse {
-  name: Text,
-  is_up: Bool,
-  capacity: Int,
-  reserved: Int,
-  headroom: Int,
-  by_priority: ByPriority,
-}
 
 pub port type State {
   ledger: Ledger = Ledger.new(),
