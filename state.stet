@@ -173,13 +173,13 @@ internal fn State.admit(edit self, request: Request, path: [Report], asked_at: T
   @hear(path, asked_at)
   call = Call { request, path: path.map(report => report.name) }
   id = CallId(@now)
-  if @find_obstacle(call.path, request.kbps, counting_from: :low) is none {
+  if @find_obstacle(call.path, request.kbps) is none {
     @rosters.add(id, call, @ledger)
     @ledger.add(id, call)
     return id
   }
 
-  if @find_obstacle(call.path, request.kbps, counting_from: request.priority) is some(reason) {
+  if @find_obstacle(call.path, request.kbps, lowest: request.priority) is some(reason) {
     refusal = Refusal { request, reason }
     @refusals.push(refusal)
     fail refusal
@@ -231,7 +231,12 @@ internal fn State.change_bandwidth(edit self, id: CallId, kbps: Kbps) fails NotC
     match why {
       :gone => not @ledger.calls.has(id)
       :no_room(shortage) => @ledger.calls.get(id) is some(held)
-        and @is_first_obstacle(:no_room(shortage), held.path, kbps - held.request.kbps, :low)
+        and @is_first_obstacle(
+          :no_room(shortage),
+          held.path,
+          kbps - held.request.kbps,
+          lowest: :low,
+        )
     }
   }
 
@@ -240,7 +245,7 @@ internal fn State.change_bandwidth(edit self, id: CallId, kbps: Kbps) fails NotC
   // Asking for no more is always allowed, even on a link that's over its capacity.
   extra = kbps - call.request.kbps
   proof ledger.loads_add_up(call.path, call.request.kbps, extra)
-  if extra > 0 and @find_obstacle(call.path, extra, counting_from: :low) is some(reason) {
+  if extra > 0 and @find_obstacle(call.path, extra) is some(reason) {
     :no_room(shortage) = reason else never  // No call holds a link that's down.
     fail :no_room(shortage)
   }
@@ -446,29 +451,29 @@ fn drop_calls(
   drops.append(dropped)
 }
 
-// What the link would have left, if the calls below `counting_from` were gone.
-fn State.headroom(self, link: Str, counting_from: Priority = :low) -> Int {
-  @links.capacity(link) - @ledger.reserved_from(link, counting_from)
+// What the link has left. Here and below, `lowest` is the lowest priority that counts, as if any
+// calls below it were gone. If it's left out, every call counts.
+fn State.headroom(self, link: Str, lowest: Priority = :low) -> Int {
+  @links.capacity(link) - @ledger.reserved_from(link, lowest)
 }
 
-// Returns what stops a call at the first link of its path that couldn't carry it, even if the calls
-// below `counting_from` were gone.
-fn State.find_obstacle(self, path: [Text], kbps: Kbps, counting_from: Priority) -> Reason? {
+// Returns what stops a call at the first link of its path that couldn't carry it.
+fn State.find_obstacle(self, path: [Text], kbps: Kbps, lowest: Priority = :low) -> Reason? {
   claim if result is some(reason) {
-    @is_first_obstacle(reason, path, kbps, counting_from)
+    @is_first_obstacle(reason, path, kbps, lowest)
   } else {
-    @can_carry(path, kbps, counting_from)
+    @can_carry(path, kbps, lowest)
   }
 
   // What the call would use of each link so far, since a path may cross one twice.
   var planned = Map<Text, Amount>()
   for at, hop in path {
     invariant every link: Text { (planned.get(link) else 0) == load(path[..at], kbps, link) }
-    invariant @can_carry(path[..at], kbps, counting_from)
+    invariant @can_carry(path[..at], kbps, lowest)
 
     if not @links.is_up(hop) { return :link_down(hop) }
     edit used = planned.get_or_insert(hop, 0)
-    headroom = @headroom(hop, counting_from) - used
+    headroom = @headroom(hop, lowest) - used
     if headroom < kbps { return :no_room(Shortage { link: hop, headroom }) }
     used += kbps
   }
