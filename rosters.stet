@@ -22,17 +22,18 @@ pub fn Rosters.new() -> Rosters {
   Rosters {}
 }
 
-// Puts a new call last in line on each of its links.
-pub fn Rosters.add(edit self, id: CallId, call: Call, ledger: Ledger) {
-  proved require @has_none_after(Int(id) - 1)
+// Lists a call that has just been added to the ledger, as the newest on each of its links.
+pub fn Rosters.add(edit self, id: CallId, ledger: Ledger) {
+  proved require ledger.calls.has(id) and @has_none_after(Int(id) - 1)
   claim @has_none_after(Int(id))
-  claim @lists(id, call.path, call.request.priority)
+  claim ledger.calls.get(id) is some(new) and @lists(id, new.path, new.request.priority)
   claim every other, held in ledger.calls {
     if other != id and (old self).lists(other, held.path, held.request.priority) {
       @lists(other, held.path, held.request.priority)
     }
   }
 
+  call = ledger.calls[id]
   for at, hop in call.path {
     invariant @has_none_after(Int(id))
     invariant @lists(id, call.path[..at], call.request.priority)

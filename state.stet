@@ -174,19 +174,18 @@ internal fn State.admit(edit self, request: Request, path: [Report], asked_at: T
   call = Call { request, path: path.map(report => report.name) }
   id = CallId(@now)
   if @find_obstacle(call.path, request.kbps) is none {
-    @rosters.add(id, call, @ledger)
     @ledger.add(id, call)
-    return id
-  }
-
-  if @find_obstacle(call.path, request.kbps, lowest: request.priority) is some(reason) {
+  } else if @find_obstacle(call.path, request.kbps, lowest: request.priority) is some(reason) {
     refusal = Refusal { request, reason }
     @refusals.push(refusal)
     fail refusal
+  } else {
+    @drops.append(bumping.make_way(edit @ledger, edit @rosters, @links, id, call))
   }
 
-  @drops.append(bumping.make_way(edit @ledger, edit @rosters, @links, id, call))
-  @rosters.add(id, call, @ledger)
+  // The rosters come once the ledger is settled. Adding to one may strike off the calls that aren't
+  // in the ledger, and `make_way` takes some out that it then puts back.
+  @rosters.add(id, @ledger)
   id
 }
 
