@@ -22,13 +22,17 @@ pub type Attempts = Int where it >= 1
 // zero or less, nothing is sent and the trouble is `:not_asked`.
 pub data Service { name: Text = "link-status", timeout: Duration = 2s, attempts: Attempts = 3 }
 
-// No field has a default, since a guess could admit a call that doesn't fit.
-data Answer is Json { links: List<LinkJson> }
-data LinkJson is Json { name: Text, capacity_kbps: Amount, up: Bool }
+// A path is read whole, so one odd entry spoils it.
+data PathAnswer is Json { links: List<LinkJson> }
 
 // The entries in a list of all links are read one by one, so that an odd one doesn't spoil the
 // rest.
 data ListAnswer is Json { links: List<json.RawJson> }
+
+// A usable entry. No field has a default, since a guess could admit a call that doesn't fit.
+data LinkJson is Json { name: Text, capacity_kbps: Amount, up: Bool }
+
+// All that's read of an odd entry.
 data NameJson is Json { name: Text }
 
 // The host's grant doesn't allow the request, or doesn't allow it again.
@@ -39,7 +43,7 @@ internal fn Service.path(self, from: Str, to: Str) -> List<Report>? fails Troubl
   claim if succeeds {
     last Service.get returned response
       and if result is some(reports) {
-        reports_in(response) returned reports
+        path_in(response) returned reports
       } else {
         response.status == 404
       }
@@ -49,7 +53,7 @@ internal fn Service.path(self, from: Str, to: Str) -> List<Report>? fails Troubl
   // stretch to a day with a Retry-After. Someone is waiting for this call, so that counts too.
   tasks.limit_waits((@timeout + pause) * @attempts, () => @with_retries(0s, () => {
     response = @get("/path?from={from}&to={to}")
-    if response.status == 404 { none } else { some(reports_in(response)) }
+    if response.status == 404 { none } else { some(path_in(response)) }
   })) catch :canceled {
     if tasks.is_canceled() { fail Trouble.canceled }
     fail Trouble.no_answer("not in time, counting any wait for the rate limit or a Retry-After")
@@ -137,15 +141,15 @@ fn Service.get(self, path: Href) -> web.Response fails Trouble | NotGranted {
   }
 }
 
-fn reports_in(response: web.Response) -> List<Report> fails Trouble {
-  claim succeeds == (response.status == 200 and json.decode<Answer> returned _)
+fn path_in(response: web.Response) -> List<Report> fails Trouble {
+  claim succeeds == (response.status == 200 and json.decode<PathAnswer> returned _)
   claim if succeeds {
-    last json.decode<Answer>(response.body) returned answer
+    last json.decode<PathAnswer>(response.body) returned answer
       and result.map(report => (report.name, report.capacity, report.is_up))
         == answer.links.map(link => (link.name, link.capacity_kbps, link.up))
   }
 
-  decode_answer<Answer>(response).links.map(link => link.report())
+  decode_answer<PathAnswer>(response).links.map(link => link.report())
 }
 
 fn listing_in(response: web.Response) -> Listing fails Trouble {
@@ -169,12 +173,14 @@ fn listing_in(response: web.Response) -> Listing fails Trouble {
 
   // A service that has just restarted may know of no links yet, which doesn't mean that all are
   // down.
-  if listing.reports.is_empty() {
-    _ = reports_in(response)  // If there are entries, this fails with what's wrong in the first.
-    fail :bad_answer("the list of links is empty")
-  }
-
+  if listing.reports.is_empty() { fail :bad_answer(why_nothing_is_usable(response)) }
   listing
+}
+
+// A list is written as a path is, so reading it as strictly finds the fault in its first entry.
+fn why_nothing_is_usable(response: web.Response) -> Text {
+  fault = json.find_read_error<PathAnswer>(response.body) else return "the list of links is empty"
+  "{fault}"
 }
 
 fn decode_answer<T: Json + Owned>(response: web.Response) -> T fails Trouble {

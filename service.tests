@@ -50,6 +50,7 @@ test "a path that leaves anything to guess is rejected whole" {
 test "an operator is told why a list of links had nothing usable" {
   (body, why) = each(
     (`{"links":[]}`, "the list of links is empty"),
+    (`{"links":[5,null]}`, `"links[0]": must be an object`),
     (
       `{"links":[{"name":"a","capacity_kbps":null,"up":true}]}`,
       `"links[0].capacity_kbps": is null`,
