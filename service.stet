@@ -51,7 +51,7 @@ internal fn Service.path(self, from: Str, to: Str) -> List<Report>? fails Troubl
 
   // A request's timeout leaves out its wait for the host's rate limit, which the service can
   // stretch to a day with a Retry-After. Someone is waiting for this call, so that counts too.
-  tasks.limit_waits((@timeout + pause) * @attempts, () => @with_retries(0s, () => {
+  tasks.limit_waits((@timeout + pause) * @attempts, () => @with_retries(() => {
     response = @get("/path?from={from}&to={to}")
     if response.status == 404 { none } else { some(path_in(response)) }
   })) catch :canceled {
@@ -72,25 +72,30 @@ internal fn Service.all_links(self) -> Listing fails Trouble {
       or (Service.get.calls.size == 1 and grants.Site.send returned :ok(:not_sent(:not_granted)))
   }
 
-  @with_retries(min(@timeout, refresh_attempt_length), () => listing_in(@get("/links")))
+  @with_retries(
+    () => listing_in(@get("/links")),
+    shortest_attempt: min(@timeout, refresh_attempt_length),
+  )
 }
 
-// Asks until there's an answer. An attempt that fails counts as having taken at least `shortest`.
+// Asks until there's an answer. An attempt that fails early is waited out to `shortest_attempt`.
 //
 // `web.Retry` wouldn't ask again after a garbled answer, and it silently stops early when the
 // caller's deadline is near. Either would have calls dropped for a single fault.
 fn Service.with_retries<T: Owned>(
   self,
-  shortest: Duration,
   ask: fn() -> T fails Trouble | NotGranted,
+  shortest_attempt: Duration = 0s,
 ) -> T fails Trouble {
   if @timeout <= 0s {
     fail :not_asked("a timeout of {@timeout} leaves it no time to answer")
   }
 
-  var trouble = Trouble.canceled, time_left = 0s
+  var last_trouble: Trouble? = none, wait_before_retry = 0s
   for attempt in 0..@attempts {
-    if attempt > 0 and tasks.sleep(time_left + pause) is not :woke { fail :canceled }
+    invariant attempt == 0 or last_trouble is not none
+
+    if attempt > 0 and tasks.sleep(wait_before_retry) is not :woke { fail :canceled }
 
     began = Clock.monotonic()
     return ask() catch e {
@@ -98,17 +103,18 @@ fn Service.with_retries<T: Owned>(
         // If the host allows fewer requests than there are attempts, the last real one decides.
         NotGranted(_) if attempt > 0 => break
         NotGranted(refused) => fail :not_asked(refused.detail)
-        Trouble(latest) => trouble = latest
+        Trouble(trouble) if trouble is :not_asked(_) | :canceled => fail trouble
+        Trouble(trouble) => last_trouble = trouble
       }
 
-      if trouble is :not_asked(_) | :canceled { fail trouble }
-      time_left = max(shortest - (Clock.monotonic() - began), 0s)
+      took = Clock.monotonic() - began
+      wait_before_retry = max(shortest_attempt - took, 0s) + pause
       continue
     }
   }
 
-  // The caller's own deadline looks like a timeout.
-  fail if tasks.is_canceled() { :canceled } else { trouble }
+  if tasks.is_canceled() { fail :canceled }  // The caller's own deadline looks like a timeout.
+  fail last_trouble else never
 }
 
 fn Service.get(self, path: Href) -> web.Response fails Trouble | NotGranted {
