@@ -298,13 +298,13 @@ internal fn State.review(edit self, listed: Listing, asked_at: Tick) {
   // A link that has been reported since the question was asked may be newer than the list.
   unlisted =
     @links.names().filter(name => not names.has(name) and @links.is_quiet_since(name, asked_at))
-  gone = (listed.odd + unlisted).map(name => Report {
+  presumed_down = (listed.odd + unlisted).map(name => Report {
     name,
     capacity: @links.capacity(name),
     is_up: false,
   })
 
-  reports = listed.reports + gone
+  reports = listed.reports + presumed_down
   prove every link: Text {
     if @is_ruled_out(link, listed, asked_at) and @links.is_up(link) {
       any report in reports { report.name == link and not report.is_up }

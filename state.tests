@@ -118,9 +118,10 @@ test "a link that's no longer listed is down, unless it may be newer than the li
   asked_at = state.now()
   fresh = state.try_call(10, [up("new", 100)])
 
-  state.review(Listing { reports: [] }, asked_at)
+  state.review(Listing { reports: [up("other", 5)] }, asked_at)
   expect not state.holds(stale) and state.holds(fresh)
-  expect state.usage().map(link => (link.is_up, link.capacity)) == [(false, 100), (true, 100)]
+  expect state.usage().map(link => (link.is_up, link.capacity))
+    == [(false, 100), (true, 100), (true, 5)]
 }
 
 test "an odd entry takes its link down, even if that was reported while the list was awaited" {
