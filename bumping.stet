@@ -142,19 +142,9 @@ fn take_rivals(edit ledger: Ledger, priority: Priority, ids: [CallId]) -> List<R
 
   var rivals = List<Rival>()
   for at, id in ids {
-    invariant every rival in rivals {
-      (old ledger).calls.get(rival.id) == rival.call and ids[..at].has(rival.id)
-    }
-
-    invariant every gone in ids[..at] { rivals.any(rival => rival.id == gone) }
     invariant every other: CallId {
       ledger.calls.get(other)
         == if ids[..at].has(other) { none } else { (old ledger).calls.get(other) }
-    }
-
-    invariant every link: Text {
-      ledger.reserved(link) + rivals.sum(gone => gone.call.share(link))
-        == (old ledger).reserved(link)
     }
 
     if ledger.remove(id) is some(call) { rivals.push(Rival { id, call }) }

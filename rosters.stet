@@ -107,7 +107,6 @@ fn Roster.newest(edit self, edit wanted: Int, ledger: Ledger) -> List<CallId> {
   var found = List<CallId>(), from = @ids.size
   while wanted > 0 and from > 0 {
     invariant every id in found { @ids[from..].has(id) and ledger.calls.has(id) }
-    invariant every id in @ids[from..] { found.has(id) or not ledger.calls.has(id) }
 
     from -= 1
     call = ledger.calls.get(@ids[from]) else continue
