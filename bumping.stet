@@ -37,7 +37,8 @@ pub fn make_way(
     ledger.reserved_from(link, call.request.priority) + call.share(link) <= links.capacity(link)
   }
 
-  claim rosters.agrees_with(old ledger) and rosters.has_no_more_than(old rosters)
+  claim rosters.agrees_with(old ledger)
+  claim rosters.has_only_lost_below(call.request.priority, old rosters)
   claim ledger.calls.get(id) == call
   claim every other: CallId {
     other == id
@@ -85,7 +86,8 @@ pub fn make_way(
 fn find_at_risk(edit rosters: Rosters, ledger: Ledger, links: Links, call: Call) -> List<CallId> {
   proved require rosters.agrees_with(ledger)
   proved require every link in call.path { call.share(link) <= links.capacity(link) }
-  claim rosters.agrees_with(ledger) and rosters.has_no_more_than(old rosters)
+  claim rosters.agrees_with(ledger)
+  claim rosters.has_only_lost_below(call.request.priority, old rosters)
   claim every id in result {
     ledger.calls.get(id) is some(held) and held.request.priority.is_below(call.request.priority)
   }
@@ -95,7 +97,8 @@ fn find_at_risk(edit rosters: Rosters, ledger: Ledger, links: Links, call: Call)
   var at_risk = List<CallId>()
   needs = needs_of(call)
   for link, need in needs {
-    invariant rosters.agrees_with(ledger) and rosters.has_no_more_than(old rosters)
+    invariant rosters.agrees_with(ledger)
+    invariant rosters.has_only_lost_below(call.request.priority, old rosters)
     invariant every id in at_risk {
       ledger.calls.get(id) is some(held) and held.request.priority.is_below(call.request.priority)
     }

@@ -22,18 +22,17 @@ pub fn Rosters.new() -> Rosters {
   Rosters {}
 }
 
-// Lists a call that has just been added to the ledger, as the newest on each of its links.
-pub fn Rosters.add(edit self, id: CallId, ledger: Ledger) {
-  proved require ledger.calls.has(id) and @has_none_after(Int(id) - 1)
+// Lists a call as the newest on each of its links.
+pub fn Rosters.add(edit self, id: CallId, call: Call, ledger: Ledger) {
+  proved require @has_none_after(Int(id) - 1)
   claim @has_none_after(Int(id))
-  claim ledger.calls.get(id) is some(new) and @lists(id, new.path, new.request.priority)
+  claim @lists(id, call.path, call.request.priority)
   claim every other, held in ledger.calls {
     if other != id and (old self).lists(other, held.path, held.request.priority) {
       @lists(other, held.path, held.request.priority)
     }
   }
 
-  call = ledger.calls[id]
   for at, hop in call.path {
     invariant @has_none_after(Int(id))
     invariant @lists(id, call.path[..at], call.request.priority)
@@ -59,12 +58,12 @@ pub fn Rosters.last_in_line(
   ledger: Ledger,
 ) -> List<CallId> {
   proved require @agrees_with(ledger)
-  claim @agrees_with(ledger) and @has_no_more_than(old self)
+  claim @agrees_with(ledger) and @has_only_lost_below(priority, old self)
   claim are_last_in_line(result, link, priority, kbps, ledger)
 
   var found = List<CallId>(), wanted = kbps
   for rank in 0..Int(priority) {
-    invariant @agrees_with(ledger) and @has_no_more_than(old self)
+    invariant @agrees_with(ledger) and @has_only_lost_below(priority, old self)
     invariant wanted == kbps - found.sum(id => kbps_of(id, ledger))
     invariant are_last_in_line(found, link, Priority.all[rank], kbps, ledger)
 
@@ -159,11 +158,13 @@ pub spec fn Rosters.has_none_after(self, time: Int) -> Bool {
   }
 }
 
-pub spec fn Rosters.has_no_more_than(self, before: Rosters) -> Bool {
+// Whether no id has been added since `before`, and any that were struck off were below `priority`.
+pub spec fn Rosters.has_only_lost_below(self, priority: Priority, before: Rosters) -> Bool {
   every link: Text {
-    every priority: Priority {
+    every each: Priority {
       every id: CallId {
-        not @has(link, priority, id) or before.has(link, priority, id)
+        @has(link, each, id) == before.has(link, each, id)
+          or (Int(each) < Int(priority) and not @has(link, each, id))
       }
     }
   }

@@ -5,8 +5,8 @@ type Books { ledger: Ledger = Ledger.new(), rosters: Rosters = Rosters.new(), ad
 fn Books.admit(edit self, path: List<Text>, kbps: Kbps, priority: Priority) -> CallId {
   @admitted += 1
   call = Call { request: Request { name: "call", from: "ann", to: "bo", kbps, priority }, path }
+  @rosters.add(CallId(@admitted), call, @ledger)
   @ledger.add(CallId(@admitted), call)
-  @rosters.add(CallId(@admitted), @ledger)
   CallId(@admitted)
 }
 

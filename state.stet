@@ -172,20 +172,24 @@ internal fn State.admit(edit self, request: Request, path: [Report], asked_at: T
 
   @hear(path, asked_at)
   call = Call { request, path: path.map(report => report.name) }
-  id = CallId(@now)
-  if @find_obstacle(call.path, request.kbps) is none {
-    @ledger.add(id, call)
-  } else if @find_obstacle(call.path, request.kbps, lowest: request.priority) is some(reason) {
+  fits = @find_obstacle(call.path, request.kbps) is none
+  if not fits
+      and @find_obstacle(call.path, request.kbps, lowest: request.priority) is some(reason) {
     refusal = Refusal { request, reason }
     @refusals.push(refusal)
     fail refusal
+  }
+
+  // The rosters come first, while the ledger is whole. Adding to one may strike off the calls that
+  // aren't in the ledger, and `make_way` adds this one while it has others out that may yet stay.
+  id = CallId(@now)
+  @rosters.add(id, call, @ledger)
+  if fits {
+    @ledger.add(id, call)
   } else {
     @drops.append(bumping.make_way(edit @ledger, edit @rosters, @links, id, call))
   }
 
-  // The rosters come once the ledger is settled. Adding to one may strike off the calls that aren't
-  // in the ledger, and `make_way` takes some out that it then puts back.
-  @rosters.add(id, @ledger)
   id
 }
 
